@@ -11,7 +11,13 @@ data Added is Json { title: Text }
 // Starts the server, and waits until it says that it's ready.
 fn start() -> exec.Child {
   program = settings.program("PROGRAM") else panic("PROGRAM isn't set")
-  options = exec.Start { output: :pipe, error: :inherit, overrides: exec.any_environment() }
+  options = exec.Start {
+    output: :pipe,
+    error: :inherit,
+    overrides: exec.any_environment(),
+    settings: [exec.EnvVar { name: "HOUSEHOLD_CODE", value: "pepper-and-crayfish" }],
+  }
+
   :started(server) = exec.start(program, options) else panic("the server didn't start")
   if Exec.stream(server, :output)?.next() is none { panic("the server didn't start") }
   server
@@ -20,7 +26,8 @@ fn start() -> exec.Child {
 fn main() {
   url = settings.url("URL") else panic("URL isn't set")
   var api = web.Client { site: web.site(url) }, server = start()
-  token = api.post_json<Joined>("/join", `{"name":"ada","password":"a long password"}`).token
+  ada = `{"name":"ada","password":"a long password","code":"pepper-and-crayfish"}`
+  token = api.post_json<Joined>("/join", ada).token
   api.auth = web.bearer_from_secret(copy token, url)
   added = api.post_json<Added>("/recipes", `{"title":"Egusi soup"}`)
   if added.title != "Egusi soup" { panic("the recipe wasn't added") }
