@@ -3,6 +3,9 @@ import json
 import server/access_test { Customer }
 import server/request_search
 import server/scenarios { Reply, TestClient, anonymous, as_user, kill, start }
+import ./card { Card }
+import ./recipe { Recipe }
+import ./samples { egusi, number }
 
 fn with_server(scenario: fn()) {
   scenarios.run(main, settings: ["HOUSEHOLD_CODE=pepper-and-crayfish"], scenario)
@@ -32,21 +35,44 @@ test "only someone with the household's code can join, and guessing is limited" 
   })
 }
 
-test "a recipe is saved once for each idempotency key, even across a crash" with scenarios {
+fn card(written: Recipe, pot: Str = "1") -> Text { json.encode(Card.of(written, number(pot))) }
+
+// Adds the sample recipe, and returns its path.
+fn add_egusi(keeper: TestClient) -> Text {
+  "/recipes/{keeper.post("/recipes", card(egusi())).text_at("id")}"
+}
+
+test "a recipe is saved once for each idempotency key, and survives a crash" with scenarios {
   with_server(() => {
     ada = sign_up("ada").with_header("idempotency-key", "k")
-    first = ada.post("/recipes", `{"title":"Egusi soup"}`)
-    expect first.status() == 201 and first.text_at("keeper") == "ada"
+    path = add_egusi(ada)
 
     kill()
     start([])
-    expect ada.post("/recipes", `{"title":"Egusi soup"}`).text_at("id") == first.text_at("id")
+    expect add_egusi(ada) == path
+    expect ada.get(path).text_at("keeper") == "ada"
+    expect ada.get(path).json_at("recipe") == card(egusi())
+    expect ada.get("/recipes/okra").status() == 404
+  })
+}
+
+test "a recipe that's written for one pot is read for any other" with scenarios {
+  with_server(() => {
+    (ada, bola) = (sign_up("ada"), sign_up("bola"))
+    added = ada.post("/recipes", card(egusi(), pot: "2"))
+    expect added.status() == 201 and added.text_at("recipe.ingredients.0.amount") == "1000"
+
+    path = "/recipes/{added.text_at("id")}"
+    expect bola.get(path).text_at("recipe.ingredients.0.amount") == "500"
+    expect bola.get("{path}?pot=1/3").text_at("recipe.ingredients.0.amount") == "166 2/3"
+    expect bola.get("{path}?pot=0").status() == 400
   })
 }
 
 // The next two tests find each route by themselves, and copy the requests that are sent here.
 fn set_up_cook(name: Str) -> Customer {
   (cook, spare) = (sign_up(name), log_in(name))
+  _ = add_egusi(cook)
   Customer { people: [cook], leavers: [(spare, spare.new_request("POST", "/logout", ""))] }
 }
 

@@ -1,18 +1,37 @@
 // The routes for the household's recipes.
+import error
 import json { Json }
 import server/http { Created, Reply, Request, Response, SignedIn }
 import server/verbs { Verbs }
-import ./state { Cook, database, Entry, Name }
+import ./card { Card }
+import ./fraction { Pot }
+import ./state { Cook, database, Entry }
 
-pub fn add_routes(edit router: http.Router<Text>) { router.write("POST /recipes", create) }
+// Room for the largest recipe, even if its JSON escapes every letter that isn't ASCII.
+const takes_a_card = http.Options { max_body: 1 << 20 }
 
-data NewRecipe is Json { title: Name }
-data RecipeView is Json { id: Text, keeper: Text, title: Text }
+pub fn add_routes(edit router: http.Router<Text>) {
+  router.read("GET /recipes/:id", show)
+  router.with(takes_a_card, group => group.write("POST /recipes", create))
+}
 
-fn create(caller: SignedIn<Text>, request: Request, new: NewRecipe) -> Response {
+data RecipeView is Json { id: Text, keeper: Text, recipe: Card }
+
+fn RecipeView.of(id: Str, entry: Entry, pot: Pot) -> RecipeView {
+  RecipeView { id, keeper: entry.keeper.name, recipe: Card.of(entry.recipe, pot) }
+}
+
+fn create(caller: SignedIn<Text>, request: Request, sent: Card) -> Response {
+  recipe = sent.to_recipe()
   database.write(request, caller, (state, tx) => {
-    (id, keeper) = (tx.new_id(), Cook.of(tx))
-    state.recipes.insert(id, Entry { keeper, title: new.title })
-    Created(RecipeView { id, keeper: keeper.name, title: new.title }).respond()
+    (id, entry) = (tx.new_id(), Entry { keeper: Cook.of(tx), recipe })
+    state.recipes.insert(id, entry)
+    Created(RecipeView.of(id, entry, sent.pot)).respond()
   })
+}
+
+data Wanted is http.Query { pot: Pot = fraction.one }
+
+fn show(_: SignedIn<Text>, request: Request, id: Str, wanted: Wanted) -> RecipeView {
+  database.read(request, state => RecipeView.of(id, error.found(state.recipes.get(id)), wanted.pot))
 }

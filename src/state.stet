@@ -1,8 +1,7 @@
 // The stored data, and the rules that every change to it has to pass.
 import server/saved_state { Tx }
 import server/store
-
-pub type Name = Text where 1 <= it.size <= 100
+import ./recipe { Recipe }
 
 // A cook can't be renamed or removed, so a row can keep their name beside their id.
 pub data Cook { id: Text, name: Text }
@@ -13,7 +12,7 @@ pub fn Cook.of(tx: Tx) -> Cook {
   Cook { id: tx.user_id, name: member.name }
 }
 
-pub data Entry { keeper: Cook, title: Name }
+pub data Entry { keeper: Cook, recipe: Recipe }
 
 // The whole household shares every row.
 pub type State { pub recipes: store.Table<Text, Entry> = store.Table() }

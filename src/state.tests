@@ -1,5 +1,6 @@
 // These tests break each rule in `State.rules` on purpose. The routes never do, so nothing else
 // would notice if a rule were weakened or removed.
+import ./samples { egusi }
 
 fn cook(name: Str) -> Cook { Cook { id: name, name } }
 
@@ -14,7 +15,7 @@ fn is_allowed(user_id: Str, make_edit: fn(edit State)) -> Bool {
 }
 
 fn add_recipe(edit state: State, id: Str, keeper: Str) {
-  state.recipes.put(id, Entry { keeper: cook(keeper), title: "Soup" })
+  state.recipes.put(id, Entry { keeper: cook(keeper), recipe: egusi() })
 }
 
 test "a recipe stays with the cook who added it" {

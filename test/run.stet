@@ -6,7 +6,7 @@ import settings
 import web
 
 data Joined is Json { token: Text }
-data Added is Json { title: Text }
+data Added is Json { id: Text }
 
 // Starts the server, and waits until it says that it's ready.
 fn start() -> exec.Child {
@@ -29,7 +29,14 @@ fn main() {
   ada = `{"name":"ada","password":"a long password","code":"pepper-and-crayfish"}`
   token = api.post_json<Joined>("/join", ada).token
   api.auth = web.bearer_from_secret(copy token, url)
-  added = api.post_json<Added>("/recipes", `{"title":"Egusi soup"}`)
-  if added.title != "Egusi soup" { panic("the recipe wasn't added") }
+  card: Text =
+    `{"title":"Stock","pot":2,"ingredients":[{"id":"beef","name":"beef","amount":1}],"steps":[`
+      + `{"id":"stock","text":"Boil.","takes":[{"from":"beef"}],"makes":"stock","served":true}]}`
+  id = api.post_json<Added>("/recipes", card).id
+
+  // The recipe is really on the disk.
+  _ = exec.stop(server, :kill, 0s)
+  server = start()
+  if api.get_json<Added>("/recipes/{id}").id != id { panic("the recipe is lost") }
   if exec.stop(server, :term, 10s) is not :exited(0) { panic("the server didn't stop cleanly") }
 }

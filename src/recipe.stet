@@ -1,0 +1,40 @@
+// A recipe is a flow: each step takes portions of ingredients, or of what other steps make.
+import json { Json }
+import unicode
+import ./fraction { Amount, Portion }
+
+// Names an ingredient, or a step and what it makes. Cooks choose it, and merges go by it.
+pub type Id = Text
+  where 1 <= it.size <= 40 and it.bytes.all(byte => byte is 'a'..='z' | '0'..='9' | '-' | '_'),
+    "must be 1 to 40 lower-case letters, digits, hyphens or underscores"
+
+pub type Name = Text
+  where it.size <= 200 and is_one_line(it) and not is_blank(it), "must be a line of 1 to 200 bytes"
+
+pub type Instruction = Text
+  where it.size <= 2000 and is_one_line(it) and not is_blank(it),
+    "must be a line of 1 to 2000 bytes"
+
+// It's empty for things that are counted, such as onions.
+pub type Unit = Text where it.size <= 40 and is_one_line(it), "must be a line of at most 40 bytes"
+
+// A line break could pass for another step in the printed instructions.
+fn is_one_line(text: Str) -> Bool { not text.char_list().any(char => char.is_unsafe_to_print()) }
+
+fn is_blank(text: Str) -> Bool { unicode.trim(text).is_empty() }
+
+pub data Ingredient { id: Id, name: Name, amount: Amount, unit: Unit }
+
+pub data Take { from: Id, portion: Portion = fraction.one }
+
+// What a `served` step makes leaves the kitchen whole, so it isn't there for other steps.
+pub data Step { id: Id, text: Instruction, takes: List<Take>, makes: Name, served: Bool = false }
+pub Step is Json
+
+// Amounts are always for the single pot. A Recipe has no JSON, so it comes in and goes out only as
+// a Card, which says what pot it's for.
+pub data Recipe { title: Name, ingredients: List<Ingredient>, steps: List<Step> }
+
+pub fn Recipe.is_too_large(self) -> Bool {
+  @ingredients.size > 100 or @steps.size > 100 or @steps.sum(step => step.takes.size) > 1000
+}
