@@ -1,0 +1,63 @@
+// The rule that nothing is left unused or used twice.
+import ./fraction { Portion }
+import ./problem { Problem }
+import ./recipe { Recipe }
+import ./share { Share, sum_bottom, sum_top }
+
+pub spec fn is_balanced(recipe: Recipe) -> Bool {
+  (every ingredient in recipe.ingredients { is_whole(portions_of(recipe, ingredient.id)) })
+    and every step in recipe.steps {
+      if step.served {
+        portions_of(recipe, step.id).is_empty()
+      } else {
+        is_whole(portions_of(recipe, step.id))
+      }
+    }
+}
+
+spec fn is_whole(portions: [Portion]) -> Bool { sum_top(portions) == sum_bottom(portions) }
+
+spec fn portions_of(recipe: Recipe, id: Str) -> [Portion] {
+  recipe.steps.flat_map(step => step.takes.filter(it => it.from == id).map(it => it.portion))
+}
+
+pub fn problems(recipe: Recipe) -> List<Problem> {
+  claim result.is_empty() == is_balanced(recipe)
+
+  recipe.ingredients.filter_map(ingredient => not_used_up(recipe, ingredient.id))
+    + recipe.steps.filter_map(step => {
+      if step.served { taken_though_served(recipe, step.id) } else { not_used_up(recipe, step.id) }
+    })
+}
+
+fn not_used_up(recipe: Recipe, id: Str) -> Problem? {
+  claim (result is none) == is_whole(portions_of(recipe, id))
+
+  total = Share.sum(taken_from(recipe, id))
+  match total.compared_to_whole() {
+    0 => none
+    -1 => Problem {
+      kind: :left_over,
+      about: id,
+      message: "Some of {id} is unused: its portions add up to {total}.",
+    }
+    else => Problem {
+      kind: :overused,
+      about: id,
+      message: "Some of {id} is used twice: its portions add up to {total}.",
+    }
+  }
+}
+
+fn taken_though_served(recipe: Recipe, id: Str) -> Problem? {
+  claim (result is none) == portions_of(recipe, id).is_empty()
+
+  if taken_from(recipe, id).is_empty() { return none }
+  Problem { kind: :overused, about: id, message: "All of {id} is served, but a step takes it too." }
+}
+
+fn taken_from(recipe: Recipe, id: Str) -> List<Portion> {
+  claim result == portions_of(recipe, id)
+
+  recipe.steps.flat_map(step => step.takes.filter(it => it.from == id).map(it => it.portion))
+}
