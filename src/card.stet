@@ -60,23 +60,16 @@ pub fn Card.to_recipe(self) -> Recipe {
 
 // A merge matches things by their ids, so it couldn't tell two with the same id apart.
 fn check_shape(written: Recipe) {
+  error.check(not written.is_too_large(), "{recipe.size_limit}", code: "too_large")
   error.check(
-    not written.is_too_large(),
-    "A recipe has at most 100 ingredients, 100 steps and 1000 portions.",
-    code: "too_large",
-  )
-
-  error.check(
-    not has_repeats(written.ingredients.map(it => it.id) + written.steps.map(it => it.id)),
+    written.repeated_ids().is_empty(),
     "Each ingredient and step needs an id of its own.",
     code: "repeated_id",
   )
 
   error.check(
-    not written.steps.any(step => has_repeats(step.takes.map(it => it.from))),
+    not written.steps.any(step => step.repeats_a_take()),
     "A step lists each thing that it takes once.",
     code: "repeated_take",
   )
 }
-
-fn has_repeats(ids: [Id]) -> Bool { Set.of(ids).size < ids.size }

@@ -5,7 +5,7 @@ import server/request_search
 import server/scenarios { Reply, TestClient, anonymous, as_user, kill, start }
 import ./card { Card }
 import ./recipe { Recipe }
-import ./samples { egusi, number }
+import ./samples { egusi, ingredient, number }
 
 fn with_server(scenario: fn()) {
   scenarios.run(main, settings: ["HOUSEHOLD_CODE=pepper-and-crayfish"], scenario)
@@ -66,6 +66,21 @@ test "a recipe that's written for one pot is read for any other" with scenarios 
     expect bola.get(path).text_at("recipe.ingredients.0.amount") == "500"
     expect bola.get("{path}?pot=1/3").text_at("recipe.ingredients.0.amount") == "166 2/3"
     expect bola.get("{path}?pot=0").status() == 400
+  })
+}
+
+test "a new recipe is put in order, and refused if it doesn't balance" with scenarios {
+  with_server(() => {
+    ada = sign_up("ada")
+    var written = egusi()
+    written.steps.reverse()
+    expect ada.post("/recipes", card(written)).json_at("recipe") == card(egusi())
+
+    written.ingredients.push(ingredient("salt", "1"))
+    refused = ada.post("/recipes", card(written))
+    expect refused.status() == 422 and refused.text_at("error") == "unworkable"
+    expect refused.text_at("problems.0.kind") == "left_over"
+    expect refused.text_at("problems.0.about") == "salt"
   })
 }
 

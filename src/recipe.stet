@@ -35,6 +35,19 @@ pub Step is Json
 // a Card, which says what pot it's for.
 pub data Recipe { title: Name, ingredients: List<Ingredient>, steps: List<Step> }
 
+pub const size_limit: Literal = "A recipe has at most 100 ingredients, 100 steps and 1000 portions."
+
 pub fn Recipe.is_too_large(self) -> Bool {
   @ingredients.size > 100 or @steps.size > 100 or @steps.sum(step => step.takes.size) > 1000
+}
+
+pub fn Recipe.repeated_ids(self) -> List<Id> {
+  repeats(@ingredients.map(it => it.id) + @steps.map(it => it.id))
+}
+
+pub fn Step.repeats_a_take(self) -> Bool { not repeats(@takes.map(it => it.from)).is_empty() }
+
+fn repeats(ids: [Id]) -> List<Id> {
+  var seen = Set<Id>()
+  ids.filter(id => not seen.add(id))
 }

@@ -5,7 +5,9 @@ import server/http { Created, Reply, Request, Response, SignedIn }
 import server/verbs { Verbs }
 import ./card { Card }
 import ./fraction { Pot }
+import ./problem
 import ./state { Cook, database, Entry }
+import ./workable { Workable }
 
 // Room for the largest recipe, even if its JSON escapes every letter that isn't ASCII.
 const takes_a_card = http.Options { max_body: 1 << 20 }
@@ -18,13 +20,14 @@ pub fn add_routes(edit router: http.Router<Text>) {
 data RecipeView is Json { id: Text, keeper: Text, recipe: Card }
 
 fn RecipeView.of(id: Str, entry: Entry, pot: Pot) -> RecipeView {
-  RecipeView { id, keeper: entry.keeper.name, recipe: Card.of(entry.recipe, pot) }
+  RecipeView { id, keeper: entry.keeper.name, recipe: Card.of(entry.main.recipe, pot) }
 }
 
 fn create(caller: SignedIn<Text>, request: Request, sent: Card) -> Response {
-  recipe = sent.to_recipe()
+  written = sent.to_recipe()
+  main = Workable.of(written) catch e { return problem.refusal(422, e.problems) }
   database.write(request, caller, (state, tx) => {
-    (id, entry) = (tx.new_id(), Entry { keeper: Cook.of(tx), recipe })
+    (id, entry) = (tx.new_id(), Entry { keeper: Cook.of(tx), main })
     state.recipes.insert(id, entry)
     Created(RecipeView.of(id, entry, sent.pot)).respond()
   })

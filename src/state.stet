@@ -1,7 +1,7 @@
 // The stored data, and the rules that every change to it has to pass.
 import server/saved_state { Tx }
 import server/store
-import ./recipe { Recipe }
+import ./workable { Workable }
 
 // A cook can't be renamed or removed, so a row can keep their name beside their id.
 pub data Cook { id: Text, name: Text }
@@ -12,7 +12,7 @@ pub fn Cook.of(tx: Tx) -> Cook {
   Cook { id: tx.user_id, name: member.name }
 }
 
-pub data Entry { keeper: Cook, recipe: Recipe }
+pub data Entry { keeper: Cook, main: Workable }
 
 // The whole household shares every row.
 pub type State { pub recipes: store.Table<Text, Entry> = store.Table() }

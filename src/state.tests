@@ -15,7 +15,7 @@ fn is_allowed(user_id: Str, make_edit: fn(edit State)) -> Bool {
 }
 
 fn add_recipe(edit state: State, id: Str, keeper: Str) {
-  state.recipes.put(id, Entry { keeper: cook(keeper), recipe: egusi() })
+  state.recipes.put(id, Entry { keeper: cook(keeper), main: Workable.of(egusi()) })
 }
 
 test "a recipe stays with the cook who added it" {

@@ -1,0 +1,60 @@
+// A recipe that can be cooked as it's written. Only these are ever a main recipe.
+import ./balance { is_balanced }
+import ./order { is_in_order }
+import ./problem { Problem }
+import ./recipe { Recipe }
+
+pub type Workable { pub readonly recipe: Recipe }
+  claim is_balanced(@recipe)
+  claim is_in_order(@recipe)
+
+// It's saved as its Recipe, and checked again when it's read back. So a new kind of problem, or a
+// lower limit, needs a migration.
+pub Workable is StandIn {
+  fn stand_in(self) -> Recipe { @recipe }
+  fn from_stand_in(take saved: Recipe) -> Workable? {
+    Workable.of(saved) catch _ { none }
+  }
+}
+
+pub data Unworkable { problems: List<Problem> }
+
+// Puts the steps in a workable order, or fails with all that's wrong.
+pub fn Workable.of(written: Recipe) -> Workable {
+  claim if succeeds {
+    result.recipe.title == written.title
+      and result.recipe.ingredients == written.ingredients
+      and is_permutation(result.recipe.steps, written.steps)
+  }
+
+  arranged = Recipe { ..written, steps: order.sorted(written.steps) }
+  problems = shape_problems(arranged) + order.problems(arranged) + balance.problems(arranged)
+  if not problems.is_empty() { fail Unworkable { problems } }
+  Workable { recipe: arranged }
+}
+
+// A Card is refused for its size or a repeated id, but two good ones can merge into either.
+fn shape_problems(written: Recipe) -> List<Problem> {
+  var found = List<Problem>()
+  if written.is_too_large() {
+    found.push(Problem { kind: :too_large, message: recipe.size_limit })
+  }
+
+  if written.steps.is_empty() {
+    found.push(Problem { kind: :no_steps, message: "There are no steps." })
+  }
+
+  for id in written.repeated_ids() {
+    found.push(Problem { kind: :repeated_id, about: id, message: "Two things have the id {id}." })
+  }
+
+  for step in written.steps.filter(it => it.takes.is_empty()) {
+    found.push(Problem {
+      kind: :takes_nothing,
+      about: step.id,
+      message: "Step {step.id} takes nothing.",
+    })
+  }
+
+  found
+}

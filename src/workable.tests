@@ -1,0 +1,65 @@
+import ./samples { egusi, ingredient, step, takes }
+
+// Returns the steps' order, or else the problems.
+fn verdict(written: Recipe) -> Text {
+  workable = Workable.of(written) catch e {
+    return e.problems.map(it => "{it.kind} {it.about else "recipe"}").join(", ")
+  }
+
+  workable.recipe.steps.map(it => it.id).join(" ")
+}
+
+fn verdict_after(change: fn(edit Recipe)) -> Text {
+  var changed = egusi()
+  change(edit changed)
+  verdict(changed)
+}
+
+test "steps are put in a workable order, however they're written" {
+  (a, b) = (each(0..3), each(0..3))
+  expect verdict_after(it => {
+    it.steps.swap(0, a)
+    it.steps.swap(1, b)
+  }) == "stock paste soup"
+}
+
+test "steps that don't depend on each other keep the cook's order" {
+  at = each(0..=3)
+  var expected: List<Text> = ["stock", "paste", "soup"]
+  expected.insert(at, "eba")
+  expect verdict_after(it => {
+    it.ingredients.push(ingredient("garri", "2"))
+    it.steps.insert(at, step("eba", "garri", served: true))
+  }) == expected.join(" ")
+}
+
+test "a step can't take what's never made" {
+  expect verdict_after(it => it.steps[2].takes += takes("ugu")) == "missing soup"
+}
+
+test "a circle is refused though it balances" {
+  expect verdict_after(it => {
+    it.steps[0].takes += takes("paste:1/2")
+    it.steps[2].takes = takes("paste:1/2 stock:1/2")
+  }) == "circular stock"
+
+  expect verdict_after(it => it.steps.push(step("loop", "loop"))) == "circular loop"
+}
+
+test "a recipe has steps, and each takes something" {
+  expect verdict(Recipe { title: "Air", ingredients: [], steps: [] }) == "no_steps recipe"
+  expect verdict_after(it => it.steps.push(step("air", "", served: true))) == "takes_nothing air"
+}
+
+test "an ingredient and a step can't share an id, though each would seem used up" {
+  expect verdict_after(it => it.ingredients.push(ingredient("stock", "1"))) == "repeated_id stock"
+}
+
+test "a recipe over the size limit isn't workable" {
+  expect verdict_after(
+    it => for n in 3..=100 {
+      it.ingredients.push(ingredient("i{n}", "1"))
+      it.steps[0].takes += takes("i{n}")
+    }
+  ) == "too_large recipe"
+}
