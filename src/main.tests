@@ -65,6 +65,7 @@ test "a recipe that's written for one pot is read for any other" with scenarios 
     path = "/recipes/{added.text_at("id")}"
     expect bola.get(path).text_at("recipe.ingredients.0.amount") == "500"
     expect bola.get("{path}?pot=1/3").text_at("recipe.ingredients.0.amount") == "166 2/3"
+    expect bola.get("{path}/instructions?pot=3").body.contains("- 1500 g beef\n")
     expect bola.get("{path}?pot=0").status() == 400
   })
 }

@@ -5,6 +5,7 @@ import server/http { Created, Reply, Request, Response, SignedIn }
 import server/verbs { Verbs }
 import ./card { Card }
 import ./fraction { Pot }
+import ./instructions
 import ./problem
 import ./state { Cook, database, Entry }
 import ./workable { Workable }
@@ -14,6 +15,7 @@ const takes_a_card = http.Options { max_body: 1 << 20 }
 
 pub fn add_routes(edit router: http.Router<Text>) {
   router.read("GET /recipes/:id", show)
+  router.read("GET /recipes/:id/instructions", print)
   router.with(takes_a_card, group => group.write("POST /recipes", create))
 }
 
@@ -37,4 +39,12 @@ data Wanted is http.Query { pot: Pot = fraction.one }
 
 fn show(_: SignedIn<Text>, request: Request, id: Str, wanted: Wanted) -> RecipeView {
   database.read(request, state => RecipeView.of(id, error.found(state.recipes.get(id)), wanted.pot))
+}
+
+fn print(_: SignedIn<Text>, request: Request, id: Str, wanted: Wanted) -> Response {
+  page = database.read(request, state => {
+    instructions.print(error.found(state.recipes.get(id)).main, wanted.pot)
+  })
+
+  http.text(200, page)
 }

@@ -42,6 +42,11 @@ pub fn Share.plus(self, other: Share) -> Share {
   }
 }
 
+pub fn Share.times(self, portion: Portion) -> Share {
+  part = Share.of(portion)
+  Share { top: @top.mul(part.top), bottom: @bottom.mul(part.bottom) }
+}
+
 // Returns -1, 0 or 1 if this is less than the whole, exactly the whole, or more.
 pub fn Share.compared_to_whole(self) -> Int { @top.compare(@bottom) }
 
