@@ -25,7 +25,7 @@ pub fn print(main: Workable, pot: Pot) -> Text {
 fn describe(taken: Take, scaled: Card) -> Text {
   is_all = taken.portion == fraction.one
   if scaled.ingredients.first_where(it => it.id == taken.from) is some(ingredient) {
-    measured = measure(Share.of(ingredient.amount).times(taken.portion), ingredient)
+    measured = measure(Share.of(ingredient.amount).times(Share.of(taken.portion)), ingredient)
     return if is_all { measured } else { "{measured} ({taken.portion} of the total)" }
   }
 

@@ -85,10 +85,23 @@ test "a new recipe is put in order, and refused if it doesn't balance" with scen
   })
 }
 
+test "a trace says where each portion goes" with scenarios {
+  with_server(() => {
+    ada = sign_up("ada")
+    path = add_egusi(ada)
+    beef = ada.get("{path}/trace/beef?pot=2")
+    expect beef.json_at("moves.1")
+      == `{"from":"stock","to":"paste","portion":"1/2","share":"1/2","amount":"500"}`
+    expect beef.text_at("served.0.amount") == "1000" and beef.text_at("unit") == "g"
+    expect ada.get("{path}/trace/sugar").status() == 404
+  })
+}
+
 // The next two tests find each route by themselves, and copy the requests that are sent here.
 fn set_up_cook(name: Str) -> Customer {
   (cook, spare) = (sign_up(name), log_in(name))
-  _ = add_egusi(cook)
+  path = add_egusi(cook)
+  expect cook.get("{path}/trace/beef").status() == 200
   Customer { people: [cook], leavers: [(spare, spare.new_request("POST", "/logout", ""))] }
 }
 

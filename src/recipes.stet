@@ -8,6 +8,7 @@ import ./fraction { Pot }
 import ./instructions
 import ./problem
 import ./state { Cook, database, Entry }
+import ./trace { Trace }
 import ./workable { Workable }
 
 // Room for the largest recipe, even if its JSON escapes every letter that isn't ASCII.
@@ -16,6 +17,7 @@ const takes_a_card = http.Options { max_body: 1 << 20 }
 pub fn add_routes(edit router: http.Router<Text>) {
   router.read("GET /recipes/:id", show)
   router.read("GET /recipes/:id/instructions", print)
+  router.read("GET /recipes/:id/trace/:item", follow)
   router.with(takes_a_card, group => group.write("POST /recipes", create))
 }
 
@@ -47,4 +49,10 @@ fn print(_: SignedIn<Text>, request: Request, id: Str, wanted: Wanted) -> Respon
   })
 
   http.text(200, page)
+}
+
+fn follow(_: SignedIn<Text>, request: Request, id: Str, item: Str, wanted: Wanted) -> Trace {
+  database.read(request, state => {
+    error.found(trace.follow(error.found(state.recipes.get(id)).main, item, wanted.pot))
+  })
 }

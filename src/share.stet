@@ -42,9 +42,8 @@ pub fn Share.plus(self, other: Share) -> Share {
   }
 }
 
-pub fn Share.times(self, portion: Portion) -> Share {
-  part = Share.of(portion)
-  Share { top: @top.mul(part.top), bottom: @bottom.mul(part.bottom) }
+pub fn Share.times(self, other: Share) -> Share {
+  Share { top: @top.mul(other.top), bottom: @bottom.mul(other.bottom) }
 }
 
 // Returns -1, 0 or 1 if this is less than the whole, exactly the whole, or more.
