@@ -11,6 +11,7 @@ pub type Kind =
   | no_steps
   | repeated_id
   | too_large
+  | clash
 
 // `about` is the id of an ingredient or a step, or none if it's about the whole recipe.
 pub data Problem { kind: Kind, about: Text? = none, message: Text }

@@ -1,0 +1,148 @@
+// Combines an edit with what has happened to the main recipe since the edit began.
+import ./problem { Problem }
+import ./recipe { Id, Ingredient, Recipe, Step, Take }
+
+// One thing as it was when the cook began, as the main recipe has it now, and as the cook left it.
+pub data Versions<T> { base: T, main: T, edited: T }
+
+// Where the two sides clash, `recipe` has the edit's side. It may not balance, even with no
+// clashes.
+pub data Combination { recipe: Recipe, clashes: List<Problem> }
+
+pub fn combine(recipes: Versions<Recipe>) -> Combination {
+  var clashes = List<Problem>()
+  title = settle(recipes.map(it => it.title), "the title", none, edit clashes)
+  ingredients = combine_lists(recipes.map(it => it.ingredients), none, edit clashes)
+  steps = combine_lists(recipes.map(it => it.steps), none, edit clashes)
+  Combination { recipe: Recipe { title, ingredients, steps }, clashes }
+}
+
+fn Versions.map<T, R: Owned>(self, part: fn(T) -> R) -> Versions<R> {
+  Versions { base: part(@base), main: part(@main), edited: part(@edited) }
+}
+
+// Keeps whichever side changed the value. `what` and `about` describe it, in case both did.
+fn settle<T: Equal + Copy>(
+  value: Versions<T>,
+  what: Str,
+  about: Str?,
+  edit clashes: List<Problem>,
+) -> T {
+  // Unless a clash is reported, neither side's change is lost.
+  claim if clashes.size == (old clashes).size {
+    (value.edited == value.base or result == value.edited)
+      and (value.main == value.base or result == value.main)
+  }
+
+  claim result == value.main or result == value.edited
+  claim clashes.size >= (old clashes).size
+
+  if value.edited == value.base { return value.main }
+  if value.main != value.base and value.main != value.edited {
+    message = "The edit and the main recipe have changed {what} in different ways."
+    clashes.push(Problem { kind: :clash, about, message })
+  }
+
+  value.edited
+}
+
+// An item of a list, which is matched with its other versions by its key.
+trait Part: Equal + Copy + Owned {
+  const plural: Str
+  key(self) -> Id
+  combine(versions: Versions<Self>, step: Str?, edit clashes: List<Problem>) -> Self
+}
+
+Ingredient is Part {
+  plural = "the ingredients"
+  fn key(self) -> Id { @id }
+
+  fn combine(
+    versions: Versions<Ingredient>,
+    _step: Str?,
+    edit clashes: List<Problem>,
+  ) -> Ingredient {
+    id = versions.base.id
+    name = settle(versions.map(it => it.name), "the name of {id}", id, edit clashes)
+
+    // These go together, or "500 g" could be edited to "600 g" and "1/2 kg", and become "600 kg".
+    measure = versions.map(it => (it.amount, it.unit))
+    (amount, unit) = settle(measure, "the amount of {id}", id, edit clashes)
+    Ingredient { id, name, amount, unit }
+  }
+}
+
+Step is Part {
+  plural = "the steps"
+  fn key(self) -> Id { @id }
+
+  fn combine(versions: Versions<Step>, _step: Str?, edit clashes: List<Problem>) -> Step {
+    id = versions.base.id
+    Step {
+      id,
+      text: settle(versions.map(it => it.text), "the text of {id}", id, edit clashes),
+      takes: combine_lists(versions.map(it => it.takes), id, edit clashes),
+      makes: settle(versions.map(it => it.makes), "what {id} makes", id, edit clashes),
+      served: settle(versions.map(it => it.served), "whether {id} is served", id, edit clashes),
+    }
+  }
+}
+
+Take is Part {
+  plural = "the portions"
+  fn key(self) -> Id { @from }
+
+  fn combine(versions: Versions<Take>, step: Str?, edit clashes: List<Problem>) -> Take {
+    settle(versions, describe(versions.base.from, step), step, edit clashes)
+  }
+}
+
+// `step` is the step that the list belongs to, or none for the recipe's own lists.
+fn combine_lists<T: Part>(
+  lists: Versions<List<T>>,
+  step: Str?,
+  edit clashes: List<Problem>,
+) -> List<T> {
+  keys = lists.map(list => list.map(it => it.key()))
+  by_key = lists.map(list => Map.of(list, it => (it.key(), it)))
+  var combined = List<T>()
+  for key in combine_orders(keys, "the order of {describe(T.plural, step)}", step, edit clashes) {
+    item = by_key.map<T?>(it => it.get(key))
+    if item is Versions { base: some(base), main: some(main), edited: some(edited) } {
+      combined.push(T.combine(Versions { base, main, edited }, step, edit clashes))
+    } else if settle(item, describe(key, step), step else key, edit clashes) is some(kept) {
+      combined.push(kept)  // What's added or removed is settled whole.
+    }
+  }
+
+  combined
+}
+
+fn describe(what: Str, step: Str?) -> Text {
+  if step is some(id) { "{what} in {id}" } else { what }
+}
+
+// Returns every key of either side, in the order of the side that rearranged them. What only the
+// other side has goes after the key that it follows there.
+fn combine_orders(
+  keys: Versions<List<Id>>,
+  what: Str,
+  step: Str?,
+  edit clashes: List<Problem>,
+) -> List<Id> {
+  kept = Set.of(keys.base).intersection(Set.of(keys.main)).intersection(Set.of(keys.edited))
+  orders = keys.map(list => list.filter(key => kept.has(key)))
+  follows_main = settle(orders, what, step, edit clashes) == orders.main
+  (leader, other) = if follows_main { (keys.main, keys.edited) } else { (keys.edited, keys.main) }
+  var combined = copy leader, next = 0
+  for key in other {
+    if combined.find(key) is some(at) {
+      next = at + 1
+    } else {
+      combined.insert(next, key)
+      next += 1
+    }
+  }
+
+  combined
+}
