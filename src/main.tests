@@ -97,6 +97,22 @@ test "a trace says where each portion goes" with scenarios {
   })
 }
 
+test "recipes are listed in pages, and each has its history" with scenarios {
+  with_server(() => {
+    ada = sign_up("ada")
+    paths = List.filled_by(51, _ => add_egusi(ada))
+    first = ada.get("/recipes")
+    expect first.int_at("recipes.size") == 50 and first.text_at("recipes.0.title") == "Egusi soup"
+    expect ada.get("/recipes?from={first.text_at("next")}").int_at("recipes.size") == 1
+
+    history = ada.get("{paths[0]}/revisions")
+    expect history.int_at("revisions.size") == 1 and history.text_at("revisions.0.by") == "ada"
+    expect ada.get("{paths[0]}?revision=1").int_at("revision") == 1
+    expect ada.get("{paths[0]}?revision=2").status() == 404
+    expect ada.get("/recipes/okra/revisions").status() == 404
+  })
+}
+
 // The next two tests find each route by themselves, and copy the requests that are sent here.
 fn set_up_cook(name: Str) -> Customer {
   (cook, spare) = (sign_up(name), log_in(name))

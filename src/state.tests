@@ -1,5 +1,6 @@
 // These tests break each rule in `State.rules` on purpose. The routes never do, so nothing else
 // would notice if a rule were weakened or removed.
+import ./recipe { Recipe }
 import ./samples { egusi }
 
 fn cook(name: Str) -> Cook { Cook { id: name, name } }
@@ -15,7 +16,13 @@ fn is_allowed(user_id: Str, make_edit: fn(edit State)) -> Bool {
 }
 
 fn add_recipe(edit state: State, id: Str, keeper: Str) {
-  state.recipes.put(id, Entry { keeper: cook(keeper), main: Workable.of(egusi()) })
+  state.recipes.put(id, Entry { keeper: cook(keeper) })
+  add_revision(edit state, id, 1, title: "Soup")
+}
+
+fn add_revision(edit state: State, id: Str, number: Int, title: Str) {
+  main = Workable.of(Recipe { ..egusi(), title })
+  state.revisions.put((id, number), Revision { main, by: cook("ada"), at: Moment.epoch() })
 }
 
 test "a recipe stays with the cook who added it" {
@@ -23,4 +30,12 @@ test "a recipe stays with the cook who added it" {
   expect not is_allowed("bola", state => add_recipe(edit state, "okra", keeper: "ada"))
   expect not is_allowed("bola", state => add_recipe(edit state, "egusi", keeper: "bola"))
   expect not is_allowed("ada", state => state.recipes.remove("egusi"))
+}
+
+test "a recipe's history only grows, a revision at a time" {
+  expect is_allowed("ada", state => add_revision(edit state, "egusi", 2, title: "Stew"))
+  expect not is_allowed("ada", state => add_revision(edit state, "egusi", 1, title: "Stew"))
+  expect not is_allowed("ada", state => add_revision(edit state, "egusi", 3, title: "Stew"))
+  expect not is_allowed("ada", state => add_revision(edit state, "okra", 1, title: "Stew"))
+  expect not is_allowed("ada", state => state.revisions.remove(("egusi", 1)))
 }
