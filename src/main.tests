@@ -1,11 +1,12 @@
 // These tests run the real server on a simulated network, disk and clock.
 import json
+import tasks
 import server/access_test { Customer }
 import server/request_search
 import server/scenarios { Reply, TestClient, anonymous, as_user, kill, start }
 import ./card { Card }
 import ./recipe { Recipe }
-import ./samples { egusi, ingredient, number }
+import ./samples { egusi, ingredient, number, takes }
 
 fn with_server(scenario: fn()) {
   scenarios.run(main, settings: ["HOUSEHOLD_CODE=pepper-and-crayfish"], scenario)
@@ -113,11 +114,87 @@ test "recipes are listed in pages, and each has its history" with scenarios {
   })
 }
 
+// What a phone sends after it reads revision `base` for this pot, and its cook changes the card.
+fn edit_of(cook: TestClient, path: Str, base: Int, pot: Str, change: fn(edit Card)) -> Text {
+  var read = json.decode<Card>(cook.get("{path}?revision={base}&pot={pot}").json_at("recipe"))
+  change(edit read)
+  json.object().put("base", base).put("recipe", read).finish()
+}
+
+// Sends an edit that began from the first revision.
+fn send_edit(cook: TestClient, path: Str, pot: Str, change: fn(edit Card)) -> Reply {
+  cook.post("{path}/edits", edit_of(cook, path, 1, pot, change))
+}
+
+fn amounts(cook: TestClient, path: Str) -> List<Text> {
+  json.decode<Card>(cook.get(path).json_at("recipe")).ingredients.map(it => "{it.amount}")
+}
+
+test "edits at different pot sizes are scaled, and then merged" with scenarios {
+  with_server(() => {
+    (ada, bola) = (sign_up("ada"), sign_up("bola"))
+    path = add_egusi(ada)
+    expect send_edit(ada, path, "1/3", it => it.ingredients[0].amount = number("200")).status()
+      == 200
+
+    merged = send_edit(bola, path, "2", it => it.ingredients[1].amount = number("9"))
+    expect merged.status() == 200 and merged.int_at("revision") == 3
+    expect merged.text_at("recipe.ingredients.0.amount") == "1200"
+    expect amounts(ada, path) == ["600", "4 1/2", "1 1/2"]
+    expect ada.get("{path}/revisions").text_at("revisions.0.by") == "bola"
+
+    // The same change, made to another pot, is no clash and no new revision.
+    same = send_edit(ada, path, "4", it => it.ingredients[1].amount = number("18"))
+    expect same.status() == 200 and same.int_at("revision") == 3
+  })
+}
+
+test "an edit needs a recipe and a revision that exist" with scenarios {
+  with_server(() => {
+    ada = sign_up("ada")
+    path = add_egusi(ada)
+    sent = edit_of(ada, path, 1, "1", it => it.title = "Stew")
+    expect ada.post("/recipes/okra/edits", sent).status() == 404
+    for base in [0, 2] {
+      refused = ada.post("{path}/edits", sent.replace(`"base":1`, "\"base\":{base}"))
+      expect refused.status() == 400 and refused.text_at("field") == "base"
+    }
+  })
+}
+
+// Each of these balances by itself. Together they use a third of the onions twice.
+fn move_onions_to_paste(edit sent: Card) {
+  sent.steps[0].takes = takes("beef")
+  sent.steps[1].takes = takes("egusi onions stock:1/2")
+}
+
+fn move_onions_to_soup(edit sent: Card) {
+  sent.steps[0].takes = takes("beef")
+  sent.steps[2].takes += takes("onions:1/3")
+}
+
+test "of two edits at once that don't balance together, just one is merged" with scenarios {
+  with_server(() => {
+    cooks = [sign_up("ada"), sign_up("bola")]
+    path = add_egusi(cooks[0])
+    sent = [
+      edit_of(cooks[0], path, 1, "1", move_onions_to_paste),
+      edit_of(cooks[1], path, 1, "2", move_onions_to_soup),
+    ]
+
+    replies =
+      simulate(only: [], () => tasks.map_index(2, i => cooks[i].post("{path}/edits", sent[i])))
+    expect replies.map(it => it.status()).sorted() == [200, 409]
+    expect cooks[0].get(path).int_at("revision") == 2
+  })
+}
+
 // The next two tests find each route by themselves, and copy the requests that are sent here.
 fn set_up_cook(name: Str) -> Customer {
   (cook, spare) = (sign_up(name), log_in(name))
   path = add_egusi(cook)
   expect cook.get("{path}/trace/beef").status() == 200
+  expect send_edit(cook, path, "2", move_onions_to_paste).status() == 200
   Customer { people: [cook], leavers: [(spare, spare.new_request("POST", "/logout", ""))] }
 }
 

@@ -1,15 +1,30 @@
 // Combines an edit with what has happened to the main recipe since the edit began.
 import ./problem { Problem }
 import ./recipe { Id, Ingredient, Recipe, Step, Take }
+import ./workable { Workable }
 
 // One thing as it was when the cook began, as the main recipe has it now, and as the cook left it.
 pub data Versions<T> { base: T, main: T, edited: T }
 
 // Where the two sides clash, `recipe` has the edit's side. It may not balance, even with no
 // clashes.
-pub data Combination { recipe: Recipe, clashes: List<Problem> }
+data Combination { recipe: Recipe, clashes: List<Problem> }
 
-pub fn combine(recipes: Versions<Recipe>) -> Combination {
+// The combination can't be the main recipe, for these reasons.
+pub data Unmerged { combined: Recipe, problems: List<Problem> }
+
+// Returns the next main recipe, or fails with Unmerged.
+pub fn into_main(recipes: Versions<Recipe>) -> Workable {
+  Combination { recipe: combined, clashes } = combine(recipes)
+  next = Workable.of(combined) catch e {
+    fail Unmerged { combined, problems: clashes + e.problems }
+  }
+
+  if not clashes.is_empty() { fail Unmerged { combined, problems: clashes } }
+  next
+}
+
+fn combine(recipes: Versions<Recipe>) -> Combination {
   var clashes = List<Problem>()
   title = settle(recipes.map(it => it.title), "the title", none, edit clashes)
   ingredients = combine_lists(recipes.map(it => it.ingredients), none, edit clashes)
