@@ -12,11 +12,13 @@ import ./accounts
 import ./edits
 import ./recipes
 import ./state { database }
+import ./variations
 
 fn add_routes(edit router: http.Router<Text>) {
   accounts.add_routes(edit router)
   recipes.add_routes(edit router)
   edits.add_routes(edit router)
+  variations.add_routes(edit router)
   router.health("/healthz", () => true)
 }
 

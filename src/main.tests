@@ -114,9 +114,13 @@ test "recipes are listed in pages, and each has its history" with scenarios {
   })
 }
 
+fn card_in(reply: Reply, field: Str) -> Card {
+  json.try_decode<Card>(reply.json_at(field)) else panic("the server sent a bad card")
+}
+
 // What a phone sends after it reads revision `base` for this pot, and its cook changes the card.
 fn edit_of(cook: TestClient, path: Str, base: Int, pot: Str, change: fn(edit Card)) -> Text {
-  var read = json.decode<Card>(cook.get("{path}?revision={base}&pot={pot}").json_at("recipe"))
+  var read = card_in(cook.get("{path}?revision={base}&pot={pot}"), "recipe")
   change(edit read)
   json.object().put("base", base).put("recipe", read).finish()
 }
@@ -127,7 +131,7 @@ fn send_edit(cook: TestClient, path: Str, pot: Str, change: fn(edit Card)) -> Re
 }
 
 fn amounts(cook: TestClient, path: Str) -> List<Text> {
-  json.decode<Card>(cook.get(path).json_at("recipe")).ingredients.map(it => "{it.amount}")
+  card_in(cook.get(path), "recipe").ingredients.map(it => "{it.amount}")
 }
 
 test "edits at different pot sizes are scaled, and then merged" with scenarios {
@@ -184,8 +188,59 @@ test "of two edits at once that don't balance together, just one is merged" with
 
     replies =
       simulate(only: [], () => tasks.map_index(2, i => cooks[i].post("{path}/edits", sent[i])))
-    expect replies.map(it => it.status()).sorted() == [200, 409]
+    expect replies.map(it => it.status()).sorted() == [200, 202]
     expect cooks[0].get(path).int_at("revision") == 2
+    expect cooks[0].get("{path}/variations").int_at("variations.size") == 1
+  })
+}
+
+// Sends two edits that don't balance together, and returns the path of the second's variation.
+fn add_variation(cook: TestClient, path: Str) -> Text {
+  expect send_edit(cook, path, "1", move_onions_to_paste).status() == 200
+  saved = send_edit(cook, path, "2", move_onions_to_soup)
+  expect saved.status() == 202
+  "{path}/variations/{saved.text_at("id")}"
+}
+
+test "an unbalanced combination is saved as a named variation" with scenarios {
+  with_server(() => {
+    (ada, bola) = (sign_up("ada"), sign_up("bola"))
+    path = add_egusi(ada)
+    variation = ada.get(add_variation(bola, path))
+    expect variation.text_at("name") == "bola's variation 1" and variation.text_at("by") == "bola"
+    expect variation.int_at("problems.size") == 1
+    expect variation.text_at("problems.0.message")
+      == "Some of onions is used twice: its portions add up to 1 1/3."
+
+    var expected = Card.of(egusi(), number("1"))
+    move_onions_to_soup(edit expected)
+    expect variation.int_at("sent.base") == 1
+    expect variation.json_at("sent.recipe") == json.encode(expected)
+
+    expected.steps[1].takes = takes("egusi onions stock:1/2")
+    expect variation.int_at("combined.base") == 2
+    expect variation.json_at("combined.recipe") == json.encode(expected)
+    expect ada.get(path).int_at("revision") == 2
+  })
+}
+
+test "a clash becomes a variation though it balances, and none of its edit is merged"
+    with scenarios {
+  with_server(() => {
+    (ada, bola) = (sign_up("ada"), sign_up("bola"))
+    path = add_egusi(ada)
+    _ = send_edit(ada, path, "1", it => it.ingredients[1].amount = number("4"))
+
+    // Four onions in a double pot are two in a single one, so this isn't Ada's change.
+    sent = edit_of(bola, path, 1, "2", it => {
+      it.ingredients[0].amount = number("1500")
+      it.ingredients[1].amount = number("4")
+    })
+
+    saved = bola.post("{path}/edits", sent.replace(`"base"`, `"name":"Ẹ̀gúsí for Sunday","base"`))
+    expect saved.status() == 202 and saved.text_at("problems.0.kind") == "clash"
+    expect amounts(ada, path) == ["500", "4", "1 1/2"]
+    expect ada.get("{path}/variations").text_at("variations.0.name") == "Ẹ̀gúsí for Sunday"
   })
 }
 
@@ -194,7 +249,7 @@ fn set_up_cook(name: Str) -> Customer {
   (cook, spare) = (sign_up(name), log_in(name))
   path = add_egusi(cook)
   expect cook.get("{path}/trace/beef").status() == 200
-  expect send_edit(cook, path, "2", move_onions_to_paste).status() == 200
+  _ = add_variation(cook, path)
   Customer { people: [cook], leavers: [(spare, spare.new_request("POST", "/logout", ""))] }
 }
 

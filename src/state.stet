@@ -2,6 +2,9 @@
 import error
 import server/saved_state { Tx }
 import server/store
+import ./merge { Unmerged, Versions }
+import ./problem { Problem }
+import ./recipe { Name, Recipe }
 import ./workable { Workable }
 
 // A cook can't be renamed or removed, so a row can keep their name beside their id.
@@ -18,10 +21,25 @@ pub data Entry { keeper: Cook }
 // The main recipe at one time. Each is kept, since a phone may send an edit that began from any.
 pub data Revision { main: Workable, by: Cook, at: Moment }
 
+// A whole recipe that's meant to follow revision `base`. It may not be workable.
+pub data Draft { base: Int, recipe: Recipe }
+
+// An edit that couldn't be merged: what the cook `sent`, what that made when it was `combined` with
+// the main recipe of the time, and the `problems` with that.
+pub data Variation {
+  name: Text,
+  by: Cook,
+  at: Moment,
+  sent: Draft,
+  combined: Draft,
+  problems: List<Problem>,
+}
+
 // The whole household shares every row. A recipe's revisions are numbered from 1, with no gaps.
 pub type State {
   pub recipes: store.Table<Text, Entry> = store.Table(),
   pub revisions: store.Table<(Text, Int), Revision> = store.Table(),
+  pub variations: store.Table<(Text, Text), Variation> = store.Table(),
 }
 
 pub State is store.Tables
@@ -36,6 +54,13 @@ pub fn State.main(self, id: Str, revision: Int? = none) -> Workable {
   error.found(@revisions.get((id, revision else @latest(id)))).main
 }
 
+// What has to be merged for this draft to become the main recipe.
+pub fn State.versions(self, id: Str, draft: Draft) -> Versions<Recipe> {
+  main = @main(id)
+  base = error.check_field("base", @revisions.get((id, draft.base)), "isn't one of its revisions")
+  Versions { base: base.main.recipe, main: main.recipe, edited: draft.recipe }
+}
+
 // Makes this the main recipe. If it already is, there's no new revision.
 pub fn State.revise(edit self, tx: Tx, id: Str, main: Workable) {
   latest = @latest(id)
@@ -43,12 +68,35 @@ pub fn State.revise(edit self, tx: Tx, id: Str, main: Workable) {
   @revisions.insert((id, latest + 1), Revision { main, by: Cook.of(tx), at: tx.now })
 }
 
+// Saves an edit as a variation, and returns that with its id.
+pub fn State.set_aside(
+  edit self,
+  edit tx: Tx,
+  id: Str,
+  name: Name?,
+  sent: Draft,
+  unmerged: Unmerged,
+) -> (Text, Variation) {
+  (variation, by) = (tx.new_id(), Cook.of(tx))
+  saved = Variation {
+    name: name else "{by.name}'s variation {@variations.count_under(id) + 1}",
+    by,
+    at: tx.now,
+    sent,
+    combined: Draft { base: @latest(id), recipe: unmerged.combined },
+    problems: unmerged.problems,
+  }
+
+  @variations.insert((id, variation), saved)
+  (variation, saved)
+}
+
 pub State is saved_state.Stored {
   keeps_members = true
 
   fn rules(before: State, after: State, edit tx: Tx) {
     // A new table won't compile until it's listed here.
-    State { recipes, revisions } = after
+    State { recipes, revisions, variations } = after
 
     keeper_is_fixed = recipes.all_changes(before.recipes, (_, was, now) => {
       now is some(entry) and entry.keeper.id == (was?.keeper.id else tx.user_id)
@@ -61,5 +109,11 @@ pub State is saved_state.Stored {
     })
 
     tx.guard_rule("a recipe's history only grows, a revision at a time", only_grows)
+
+    is_kept = variations.all_changes(before.variations, ((id, _), was, now) => {
+      was is none and recipes.has(id) and now?.by.id == tx.user_id
+    })
+
+    tx.guard_rule("a variation is kept as its cook sent it", is_kept)
   }
 }

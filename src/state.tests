@@ -5,10 +5,12 @@ import ./samples { egusi }
 
 fn cook(name: Str) -> Cook { Cook { id: name, name } }
 
-// Returns whether the rules let `user_id` make this edit, in a book where Ada keeps one recipe.
+// Returns whether the rules let `user_id` make this edit, in a book where Ada keeps one recipe,
+// and Bola has a variation of it.
 fn is_allowed(user_id: Str, make_edit: fn(edit State)) -> Bool {
   var before = State {}
   add_recipe(edit before, "egusi", keeper: "ada")
+  add_variation(edit before, "egusi", "spicy", by: "bola")
   var after = copy before, tx = saved_state.fake_tx(user_id, Moment.epoch())
   make_edit(edit after)
   saved_state.run_rules(before, after, edit tx)
@@ -38,4 +40,24 @@ test "a recipe's history only grows, a revision at a time" {
   expect not is_allowed("ada", state => add_revision(edit state, "egusi", 3, title: "Stew"))
   expect not is_allowed("ada", state => add_revision(edit state, "okra", 1, title: "Stew"))
   expect not is_allowed("ada", state => state.revisions.remove(("egusi", 1)))
+}
+
+fn add_variation(edit state: State, id: Str, variation: Str, by: Str) {
+  draft = Draft { base: 1, recipe: egusi() }
+  state.variations.put((id, variation), Variation {
+    name: "Spicy",
+    by: cook(by),
+    at: Moment.epoch(),
+    sent: draft,
+    combined: draft,
+    problems: [],
+  })
+}
+
+test "a variation is kept as its cook sent it" {
+  expect is_allowed("chi", state => add_variation(edit state, "egusi", "new", by: "chi"))
+  expect not is_allowed("chi", state => add_variation(edit state, "egusi", "new", by: "bola"))
+  expect not is_allowed("chi", state => add_variation(edit state, "okra", "new", by: "chi"))
+  expect not is_allowed("ada", state => add_variation(edit state, "egusi", "spicy", by: "ada"))
+  expect not is_allowed("ada", state => state.variations.remove(("egusi", "spicy")))
 }
