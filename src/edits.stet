@@ -22,7 +22,7 @@ fn submit(caller: SignedIn<Text>, request: Request, id: Str, new: NewEdit) -> Re
   database.write(request, caller, (state, tx) => {
     next = merge.into_main(state.versions(id, sent)) catch Unmerged(unmerged) {
       (variation, saved) = state.set_aside(edit tx, id, new.name, sent, unmerged)
-      return http.json_of(202, VariationView.of(variation, saved, pot))
+      return http.json_of(202, VariationView.of(variation, saved, none, pot))
     }
 
     state.revise(tx, id, next)

@@ -244,12 +244,93 @@ test "a clash becomes a variation though it balances, and none of its edit is me
   })
 }
 
+// The body with which a keeper accepts `add_variation`'s combination, after mending it.
+fn mended(keeper: TestClient, variation: Str) -> Text {
+  shown = keeper.get("{variation}?pot=2")
+  var combined = card_in(shown, "combined.recipe")
+  combined.steps[1].takes = takes("egusi onions:2/3 stock:1/2")
+  sent = json.object().put("base", shown.int_at("combined.base")).put("recipe", combined)
+  json.object().object("mended", sent).finish()
+}
+
+test "the keeper mends and accepts a variation, and what was merged meanwhile stays"
+    with scenarios {
+  with_server(() => {
+    (ada, bola) = (sign_up("ada"), sign_up("bola"))
+    path = add_egusi(ada)
+    variation = add_variation(bola, path)
+    unmended = ada.post("{variation}/accept", `{}`)
+    expect unmended.status() == 409 and unmended.text_at("problems.0.kind") == "overused"
+    expect ada.get("{path}/variations?status=open").int_at("variations.size") == 1
+
+    body = mended(ada, variation)
+    _ = send_edit(bola, path, "1", it => it.ingredients[0].amount = number("700"))
+    expect bola.post("{variation}/accept", body).status() == 403
+    expect ada.post("{variation}/accept", body).int_at("revision") == 4
+    expect amounts(bola, path) == ["700", "3", "1 1/2"]
+    expect card_in(bola.get(path), "recipe").steps[2].takes == takes("paste stock:1/2 onions:1/3")
+
+    decided = bola.get(variation)
+    expect decided.text_at("status") == "accepted" and decided.int_at("accepted_in") == 4
+    expect ada.get("{path}/variations?status=open").int_at("variations.size") == 0
+    expect ada.post("{variation}/reject", "").text_at("error") == "decided"
+  })
+}
+
+test "accepting a clash takes its cook's side, but doesn't undo a later change" with scenarios {
+  with_server(() => {
+    ada = sign_up("ada")
+    path = add_egusi(ada)
+    _ = send_edit(ada, path, "1", it => it.title = "Monday's")
+    ids = ["Tuesday's", "Friday's"].map(
+      title => send_edit(ada, path, "1", it => it.title = title).text_at("id")
+    )
+    expect ada.post("{path}/variations/{ids[0]}/accept", `{}`).text_at("recipe.title")
+      == "Tuesday's"
+    expect ada.post("{path}/variations/{ids[1]}/accept", `{}`).text_at("problems.0.kind") == "clash"
+    expect ada.get(path).text_at("recipe.title") == "Tuesday's"
+  })
+}
+
+test "only a recipe's own keeper rejects its variation, which can still be read" with scenarios {
+  with_server(() => {
+    (ada, bola) = (sign_up("ada"), sign_up("bola"))
+    (path, bolas_path) = (add_egusi(ada), add_egusi(bola))
+    variation = add_variation(bola, path)
+    expect bola.post("{variation}/reject", "").status() == 403
+    expect bola.post("{variation.replace(path, bolas_path)}/reject", "").status() == 404
+    expect ada.post("{variation}/reject", "").status() == 204
+    expect bola.get(variation).text_at("status") == "rejected"
+    expect ada.post("{variation}/accept", mended(ada, variation)).text_at("error") == "decided"
+    expect ada.get(path).int_at("revision") == 2
+  })
+}
+
+test "when a variation is accepted and rejected at once, just one of those happens" with scenarios {
+  with_server(() => {
+    ada = sign_up("ada")
+    path = add_egusi(ada)
+    variation = add_variation(ada, path)
+    calls = [("accept", mended(ada, variation)), ("reject", "")]
+    statuses = simulate(only: [], () => {
+      tasks.map_index(2, i => ada.post("{variation}/{calls[i].0}", calls[i].1).status())
+    })
+
+    outcome = (ada.get(variation).text_at("status"), ada.get(path).int_at("revision"))
+    expect (statuses == [200, 409] and outcome == ("accepted", 3))
+      or (statuses == [409, 204] and outcome == ("rejected", 2))
+  })
+}
+
 // The next two tests find each route by themselves, and copy the requests that are sent here.
 fn set_up_cook(name: Str) -> Customer {
   (cook, spare) = (sign_up(name), log_in(name))
   path = add_egusi(cook)
   expect cook.get("{path}/trace/beef").status() == 200
+  (accepted, rejected) = (add_variation(cook, path), add_variation(cook, path))
   _ = add_variation(cook, path)
+  expect cook.post("{accepted}/accept", mended(cook, accepted)).status() == 200
+  expect cook.post("{rejected}/reject", "").status() == 204
   Customer { people: [cook], leavers: [(spare, spare.new_request("POST", "/logout", ""))] }
 }
 

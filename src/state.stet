@@ -35,11 +35,15 @@ pub data Variation {
   problems: List<Problem>,
 }
 
+// What the keeper made of a variation. An accepted one has the revision that it's part of.
+pub type Decision = accepted(Int) | rejected
+
 // The whole household shares every row. A recipe's revisions are numbered from 1, with no gaps.
 pub type State {
   pub recipes: store.Table<Text, Entry> = store.Table(),
   pub revisions: store.Table<(Text, Int), Revision> = store.Table(),
   pub variations: store.Table<(Text, Text), Variation> = store.Table(),
+  pub decisions: store.Table<(Text, Text), Decision> = store.Table(),  // under the variation's key
 }
 
 pub State is store.Tables
@@ -96,7 +100,7 @@ pub State is saved_state.Stored {
 
   fn rules(before: State, after: State, edit tx: Tx) {
     // A new table won't compile until it's listed here.
-    State { recipes, revisions, variations } = after
+    State { recipes, revisions, variations, decisions } = after
 
     keeper_is_fixed = recipes.all_changes(before.recipes, (_, was, now) => {
       now is some(entry) and entry.keeper.id == (was?.keeper.id else tx.user_id)
@@ -115,5 +119,13 @@ pub State is saved_state.Stored {
     })
 
     tx.guard_rule("a variation is kept as its cook sent it", is_kept)
+
+    by_keeper = decisions.all_changes(before.decisions, ((id, variation), was, _) => {
+      was is none and variations.has((id, variation)) and recipes.get(id)?.keeper.id == tx.user_id
+    })
+
+    kept_by_keeper =
+      tx.keeps_rule("only the keeper decides on a variation, and only once", by_keeper)
+    proved require kept_by_keeper
   }
 }

@@ -6,11 +6,13 @@ import ./samples { egusi }
 fn cook(name: Str) -> Cook { Cook { id: name, name } }
 
 // Returns whether the rules let `user_id` make this edit, in a book where Ada keeps one recipe,
-// and Bola has a variation of it.
+// and Bola has an open variation of it and a rejected one.
 fn is_allowed(user_id: Str, make_edit: fn(edit State)) -> Bool {
   var before = State {}
   add_recipe(edit before, "egusi", keeper: "ada")
   add_variation(edit before, "egusi", "spicy", by: "bola")
+  add_variation(edit before, "egusi", "sweet", by: "bola")
+  before.decisions.put(("egusi", "sweet"), :rejected)
   var after = copy before, tx = saved_state.fake_tx(user_id, Moment.epoch())
   make_edit(edit after)
   saved_state.run_rules(before, after, edit tx)
@@ -60,4 +62,16 @@ test "a variation is kept as its cook sent it" {
   expect not is_allowed("chi", state => add_variation(edit state, "okra", "new", by: "chi"))
   expect not is_allowed("ada", state => add_variation(edit state, "egusi", "spicy", by: "ada"))
   expect not is_allowed("ada", state => state.variations.remove(("egusi", "spicy")))
+}
+
+fn decide(edit state: State, variation: Str) {
+  state.decisions.put(("egusi", variation), :accepted(1))
+}
+
+test "only the keeper decides on a variation, and only once" {
+  expect is_allowed("ada", state => decide(edit state, "spicy"))
+  expect not is_allowed("bola", state => decide(edit state, "spicy"))
+  expect not is_allowed("ada", state => decide(edit state, "unknown"))
+  expect not is_allowed("ada", state => decide(edit state, "sweet"))
+  expect not is_allowed("ada", state => state.decisions.remove(("egusi", "sweet")))
 }
