@@ -322,6 +322,52 @@ test "when a variation is accepted and rejected at once, just one of those happe
   })
 }
 
+// This runs many times, each with a different crash, power loss, disk fault or lost reply.
+test "whatever fails, each edit ends up merged or as a variation, and only once" with scenarios {
+  with_server(() => {
+    ada = sign_up("ada")
+    path = add_egusi(ada)
+    sent = [
+      edit_of(ada, path, 1, "2", it => it.ingredients[0].amount = number("1400")),
+      edit_of(ada, path, 1, "1", move_onions_to_paste),
+      edit_of(ada, path, 1, "3", move_onions_to_soup),
+    ]
+
+    replies = simulate(() => tasks.map_index(3, i => send_with_key(ada, path, i, sent[i])))
+
+    // What was acknowledged is there before any retry.
+    merged = replies.count(reply => reply.end is :status(200))
+    expect ada.get(path).int_at("revision") >= 1 + merged
+    for reply in replies {
+      if reply.end is :status(202) {
+        expect ada.get("{path}/variations/{reply.text_at("id")}").status() == 200
+      }
+    }
+
+    retries = tasks.map_index(3, i => send_with_key(ada, path, i, sent[i]))
+    expect retries.map(it => it.status()).sorted() == [200, 200, 202]
+    expect ada.get(path).int_at("revision") == 3 and amounts(ada, path)[0] == "700"
+    expect ada.get("{path}/variations").int_at("variations.size") == 1
+  })
+}
+
+fn send_with_key(cook: TestClient, path: Str, key: Int, body: Str) -> Reply {
+  cook.with_header("idempotency-key", "key-{key}").post("{path}/edits", body)
+}
+
+test "a stranger, or a phone that has logged out, can't read or edit a recipe" with scenarios {
+  with_server(() => {
+    (ada, old_phone) = (sign_up("ada"), log_in("ada"))
+    path = add_egusi(ada)
+    sent = edit_of(old_phone, path, 1, "1", it => it.title = "Stew")
+    expect old_phone.post("/logout", "").status() == 204
+    for outsider in [anonymous(), old_phone] {
+      expect outsider.get(path).status() == 401
+      expect outsider.post("{path}/edits", sent).status() == 401
+    }
+  })
+}
+
 // The next two tests find each route by themselves, and copy the requests that are sent here.
 fn set_up_cook(name: Str) -> Customer {
   (cook, spare) = (sign_up(name), log_in(name))
