@@ -21,6 +21,16 @@ spec fn portions_of(recipe: Recipe, id: Str) -> [Portion] {
   recipe.steps.flat_map(step => step.takes.filter(it => it.from == id).map(it => it.portion))
 }
 
+// A cook is never left holding an ingredient that no step asks for.
+pub proof fn nothing_is_forgotten(recipe: Recipe) {
+  require is_balanced(recipe)
+  claim every ingredient in recipe.ingredients {
+    any step in recipe.steps {
+      any taken in step.takes { taken.from == ingredient.id }
+    }
+  }
+}
+
 pub fn problems(recipe: Recipe) -> List<Problem> {
   claim result.is_empty() == is_balanced(recipe)
 

@@ -47,6 +47,11 @@ pub fn for_pot(amount: Amount, pot: Pot) -> Fraction {
 pub fn for_single_pot(measured: Fraction, pot: Pot) -> Amount? {
   claim if result is some(amount) { is_scaled(measured, amount, pot) }
 
+  // A double pot's amount is halved.
+  claim if result is some(half) and pot.top == 2 and pot.bottom == 1 {
+    2 * half.top * measured.bottom == measured.top * half.bottom
+  }
+
   Amount.of(try Fraction.reduced(measured.top * pot.bottom, measured.bottom * pot.top))
 }
 

@@ -41,13 +41,32 @@ pub fn Recipe.is_too_large(self) -> Bool {
   @ingredients.size > 100 or @steps.size > 100 or @steps.sum(step => step.takes.size) > 1000
 }
 
+// No two ingredients or steps share an id, so a portion is only ever taken from one thing.
+pub spec fn Recipe.has_distinct_ids(self) -> Bool {
+  are_distinct(@ingredients.map(it => it.id) + @steps.map(it => it.id))
+}
+
+spec fn are_distinct(ids: [Id]) -> Bool {
+  every at in 0..ids.size {
+    every earlier in 0..at { ids[earlier] != ids[at] }
+  }
+}
+
 pub fn Recipe.repeated_ids(self) -> List<Id> {
+  claim result.is_empty() == @has_distinct_ids()
+
   repeats(@ingredients.map(it => it.id) + @steps.map(it => it.id))
 }
 
 pub fn Step.repeats_a_take(self) -> Bool { not repeats(@takes.map(it => it.from)).is_empty() }
 
 fn repeats(ids: [Id]) -> List<Id> {
-  var seen = Set<Id>()
-  ids.filter(id => not seen.add(id))
+  claim result.is_empty() == are_distinct(ids)
+
+  var found = List<Id>()
+  for at, id in ids {
+    if ids[..at].has(id) { found.push(id) }
+  }
+
+  found
 }

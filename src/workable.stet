@@ -7,6 +7,7 @@ import ./recipe { Recipe }
 pub type Workable { pub readonly recipe: Recipe }
   claim is_balanced(@recipe)
   claim is_in_order(@recipe)
+  claim @recipe.has_distinct_ids()
 
 // It's saved as its Recipe, and checked again when it's read back. So a new kind of problem, or a
 // lower limit, needs a migration.
