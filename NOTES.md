@@ -17,3 +17,18 @@ SPEC.md doesn't settle these. Each has the answer that the program gives today.
 5. Only a recipe's keeper accepts or rejects its variations, and each is decided once.
 6. A trace accounts for all of an ingredient: what reaches the table adds up to the whole.
 7. Nobody outside the household reads or changes its recipes.
+
+## Other rules
+- Edits are matched by id and merged field by field. An amount and its unit count as one field, and so does the order of a list.
+- Two cooks who make the same change don't clash. Removing something that the other changed does, and so does adding different things under one id.
+- An edit that's unbalanced by itself becomes a variation too. A new recipe has no main recipe to vary, so it's refused.
+- An edit that changes nothing adds no revision.
+- A variation that its cook didn't name is called, for example, "bola's variation 2". Names needn't be unique.
+- Where a variation clashes, `combined` has its cook's side. Its `problems` are those from when it was saved.
+- Accepting a variation merges it with whatever has changed since. If that fails, it stays open. A decided variation can still be read.
+- Steps keep the cook's order, except that each waits until what it takes has been made. Every step takes something.
+- Only ingredients' amounts are scaled. A step's text isn't, units aren't converted, and nothing is rounded, so a third of 500 g prints as 166 2/3 g.
+- A recipe has at most 100 ingredients, 100 steps and 1000 portions. A name has at most 200 bytes, a step's text 2000 and a unit 40, each on one line. An id is up to 40 lower-case letters, digits, hyphens or underscores.
+- In lowest terms, a pot or a portion is a fraction of numbers up to 1000, and a single pot's amount is one of numbers up to a billion. Every amount is above zero.
+- Nothing is ever deleted, and cooks are trusted, so they have no quota.
+- One address may try to join 30 times an hour.

@@ -1,3 +1,87 @@
 # Family Soup Recipe Book
 
-An HTTP service where a household edits recipes as flows of ingredients through steps.
+An HTTP service where a household edits recipes as flows of ingredients through steps. It merges edits made at different pot sizes, traces where every portion goes, and prints scaled instructions in a workable order. An edit that would leave something unused or used twice is saved as a named variation, for the recipe's keeper to review.
+
+## Running it
+    stet build
+    HOUSEHOLD_CODE=pepper-and-crayfish tmp/main
+
+Whoever knows the code can join, so choose a long one of your own. The server listens on `HOST` and `PORT` (127.0.0.1:8080), and keeps its data in `DATA` (data/). For phones to reach it, put it behind HTTPS and set `HOSTS` to its name.
+
+## A first soup
+Join, and add a recipe. That makes you its keeper.
+```sh
+field() { python3 -c "import json, sys; print(json.load(sys.stdin)['$1'])"; }
+api() { curl -s -H "authorization: Bearer $TOKEN" -H 'content-type: application/json' "127.0.0.1:8080$@"; }
+
+TOKEN=$(curl -s 127.0.0.1:8080/join -H 'content-type: application/json' \
+  -d '{"name": "ada", "password": "a long password", "code": "pepper-and-crayfish"}' | field token)
+
+ID=$(api /recipes -d '{
+  "title": "Egusi soup", "pot": 1,
+  "ingredients": [
+    {"id": "beef", "name": "beef", "amount": 500, "unit": "g"},
+    {"id": "egusi", "name": "ground egusi", "amount": "1 1/2", "unit": "cups"}],
+  "steps": [
+    {"id": "stock", "text": "Boil until tender.", "makes": "stock", "takes": [{"from": "beef"}]},
+    {"id": "paste", "text": "Fry, and loosen.", "makes": "paste",
+     "takes": [{"from": "egusi"}, {"from": "stock", "portion": "1/2"}]},
+    {"id": "soup", "text": "Simmer.", "makes": "egusi soup", "served": true,
+     "takes": [{"from": "paste"}, {"from": "stock", "portion": "1/2"}]}]}' | field id)
+
+api "/recipes/$ID/instructions?pot=3"
+api "/recipes/$ID/trace/beef"
+```
+To edit, read the recipe for your pot, change it, and send all of it back with the revision that you read. Here 1200 g of beef in a double pot becomes 600 g in the main recipe.
+```sh
+CARD=$(api "/recipes/$ID?pot=2" | python3 -c "import json, sys; print(json.dumps(json.load(sys.stdin)['recipe']))")
+api "/recipes/$ID/edits" -d "{\"base\": 1, \"recipe\": $(echo "$CARD" | sed 's/"1000"/"1200"/')}"
+```
+Taking a third of the stock twice leaves some unused, so this one becomes a variation, which the keeper rejects.
+```sh
+THIN=$(api "/recipes/$ID/edits" -d "{\"base\": 1, \"name\": \"Less stock\", \"recipe\": $(echo "$CARD" | sed 's|"1/2"|"1/3"|g')}" | field id)
+api "/recipes/$ID/variations/$THIN"
+api "/recipes/$ID/variations/$THIN/reject" -X POST
+```
+
+## Routes
+A *card* is a recipe for one `pot`, as above. Numbers are exact, and are sent as `2`, `0.25`, `"1/3"` or `"1 1/2"`. They come back as text.
+
+| Route | Does |
+|-|-|
+| `POST /join`, `/login`, `/logout` | The first two take `name` and `password`, and return the `token` that the other routes need. Joining also takes `code` |
+| `POST /recipes` | Adds a card, or gives 422 with its `problems` |
+| `GET /recipes` | Lists the recipes |
+| `GET /recipes/:id` | The main recipe's card, `revision` and `keeper` |
+| `GET /recipes/:id/instructions` | Plain text to cook from |
+| `GET /recipes/:id/trace/:item` | Each move of an ingredient or a step's result, and the dishes that it ends in |
+| `GET /recipes/:id/revisions` | Who changed it and when, newest first |
+| `POST /recipes/:id/edits` | Takes `base`, `recipe` and perhaps a `name`. Gives 200 with the merged recipe, or 202 with the variation that it became |
+| `GET /recipes/:id/variations` | Lists them, oldest first. `?status=` is `open`, `accepted` or `rejected` |
+| `GET /recipes/:id/variations/:variation` | Its `problems`, what the cook `sent`, and what that made when `combined` with the main recipe |
+| `POST …/:variation/accept` | For the keeper. Send `{}` to merge `combined` as it is, or `{"mended": …}` with a corrected copy of it. Gives 409 with `problems` if that can't be merged |
+| `POST …/:variation/reject` | For the keeper |
+
+- A recipe, its instructions and its traces take `?pot=` and `?revision=`, and a variation takes `?pot=`.
+- A list has 50 items to a page. Pass its `next` as `?from=`.
+- A problem has a `kind`, a `message`, and usually the id that it's `about`. The kinds are `left_over`, `overused`, `missing`, `circular`, `takes_nothing`, `no_steps`, `repeated_id`, `too_large` and `clash`.
+- Send an `idempotency-key` header with a write, so that a retry doesn't add a second recipe or variation.
+
+## What's proved, and what's tested
+**Checked whenever a main recipe is saved or loaded,** by checks that are proved to pass exactly the recipes that keep these rules, and that no code can skip:
+- The portions taken from each ingredient, and from each result that isn't served, add up to exactly the whole. Nothing is taken from a served result. So no ingredient is forgotten.
+- Each step takes only ingredients and the results of earlier steps, and no two things share an id.
+
+**Proved:**
+- If a card is accepted, each amount is divided by its pot exactly, so a double pot's is halved, and nothing else changes. A card that's shown has each amount multiplied exactly.
+- Putting steps in order doesn't lose, add or change any.
+- For any one field, a merge keeps each side's change or reports a clash.
+- No route lets anyone but the keeper record a decision on a variation, or decides one twice. This trusts sign-in and the store.
+
+**Checked on every write:** a recipe's keeper, its past revisions and its variations never change.
+
+**Only tested:**
+- Merging whole recipes, against a plain model, and that each edit is merged or saved as a variation, with edits at the same time, crashes and disk faults.
+- That a workable order is found when there is one, and that good cards are accepted.
+- Reading and printing numbers, the printed instructions, and traces, including that all of an ingredient reaches the table.
+- That strangers are kept out.
