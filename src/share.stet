@@ -26,6 +26,7 @@ pub fn Share.sum(portions: [Portion]) -> Share {
 
   var total = Share { top: Nat.from_u64(0), bottom: Nat.from_u64(1) }
   for at, portion in portions {
+    // The total so far is the sum of the portions before this one.
     invariant total.top.value() == sum_top(portions[..at])
     invariant total.bottom.value() == sum_bottom(portions[..at])
 
