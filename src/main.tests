@@ -224,6 +224,32 @@ test "an unbalanced combination is saved as a named variation" with scenarios {
   })
 }
 
+test "an edit that's unbalanced by itself is merged just if the combination balances"
+    with scenarios {
+  with_server(() => {
+    (ada, bola) = (sign_up("ada"), sign_up("bola"))
+    var with_ugu = egusi()
+    with_ugu.ingredients.push(ingredient("ugu", "1"))
+    with_ugu.steps[2].takes += takes("ugu")
+    path = "/recipes/{ada.post("/recipes", card(with_ugu)).text_at("id")}"
+    no_portion = edit_of(bola, path, 1, "2", it => {
+      it.steps[2].takes = takes("paste stock:1/2")
+      it.title = "Plain egusi"
+    })
+
+    saved = bola.post("{path}/edits", no_portion)
+    expect saved.status() == 202 and saved.text_at("problems.0.kind") == "left_over"
+    expect saved.text_at("problems.0.about") == "ugu"
+    expect ada.get(path).json_at("recipe") == card(with_ugu)
+
+    // Once Ada has removed the ugu, the same edit leaves nothing over.
+    expect send_edit(ada, path, "1", it => it = Card.of(egusi(), it.pot)).status() == 200
+    expect bola.post("{path}/edits", no_portion).status() == 200
+    expect ada.get(path).json_at("recipe") == card(Recipe { ..egusi(), title: "Plain egusi" })
+    expect ada.get("{path}/variations").int_at("variations.size") == 1
+  })
+}
+
 test "a clash becomes a variation though it balances, and none of its edit is merged"
     with scenarios {
   with_server(() => {
