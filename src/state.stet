@@ -60,6 +60,7 @@ pub fn State.main(self, id: Str, revision: Int? = none) -> Workable {
 
 // What has to be merged for this draft to become the main recipe.
 pub fn State.versions(self, id: Str, draft: Draft) -> Versions<Recipe> {
+  if not @recipes.has(id) { fail error.not_found() }
   main = @main(id)
   base = error.check_field("base", @revisions.get((id, draft.base)), "isn't one of its revisions")
   Versions { base: base.main.recipe, main: main.recipe, edited: draft.recipe }
@@ -106,19 +107,55 @@ pub State is saved_state.Stored {
       now is some(entry) and entry.keeper.id == (was?.keeper.id else tx.user_id)
     })
 
-    tx.guard_rule("a recipe stays with the cook who added it", keeper_is_fixed)
+    kept_keeper = tx.keeps_rule("a recipe stays with the cook who added it", keeper_is_fixed)
+    proved require kept_keeper
 
     only_grows = revisions.all_changes(before.revisions, ((id, number), was, _) => {
       was is none and recipes.has(id) and number == before.latest(id) + 1
     })
 
-    tx.guard_rule("a recipe's history only grows, a revision at a time", only_grows)
+    kept_history = tx.keeps_rule("a recipe's history only grows, a revision at a time", only_grows)
+    proved require kept_history
 
     is_kept = variations.all_changes(before.variations, ((id, _), was, now) => {
       was is none and recipes.has(id) and now?.by.id == tx.user_id
     })
 
-    tx.guard_rule("a variation is kept as its cook sent it", is_kept)
+    kept_variations = tx.keeps_rule("a variation is kept as its cook sent it", is_kept)
+    proved require kept_variations
+
+    // History only grows, so the same number of revisions means the same main recipe.
+    main_stays = variations.all_changes(
+      before.variations,
+      ((id, _), _, _) => after.latest(id) == before.latest(id),
+    )
+      and decisions.all_changes(before.decisions, ((id, _), _, now) => {
+        now is not some(:rejected) or after.latest(id) == before.latest(id)
+      })
+
+    kept_main =
+      tx.keeps_rule("saving or rejecting a variation leaves the main recipe as it was", main_stays)
+    proved require kept_main
+
+    // With any other `combined.base`, accepting it could undo a change that was made in between.
+    has_bases = variations.all_changes(before.variations, ((id, _), _, now) => {
+      now is some(saved)
+        and revisions.has((id, saved.sent.base))
+        and saved.combined.base == after.latest(id)
+    })
+
+    kept_bases =
+      tx.keeps_rule("a variation began from a revision, and is combined with the latest", has_bases)
+    proved require kept_bases
+
+    names_revision = decisions.all_changes(before.decisions, ((id, _), _, now) => {
+      some(:accepted(number)) = now else return true
+      revisions.has((id, number)) and number == after.latest(id)
+    })
+
+    kept_revision =
+      tx.keeps_rule("an accepted variation names the revision that it's part of", names_revision)
+    proved require kept_revision
 
     by_keeper = decisions.all_changes(before.decisions, ((id, variation), was, _) => {
       was is none and variations.has((id, variation)) and recipes.get(id)?.keeper.id == tx.user_id
