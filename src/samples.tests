@@ -1,4 +1,5 @@
 // A recipe that the tests share, and short ways to write others.
+import random
 import ./fraction { Fraction }
 import ./recipe { Ingredient, Recipe, Step, Take }
 
@@ -34,5 +35,39 @@ pub fn egusi() -> Recipe {
       step("paste", "egusi onions:2/3 stock:1/2"),
       step("soup", "paste stock:1/2", served: true),
     ],
+  }
+}
+
+pub type StepCount = Int where 1 <= it <= 40
+
+// A balanced recipe whose steps are shuffled. Each ingredient and each result that isn't served is
+// split unevenly among up to four later steps, so that flows often part and meet again.
+pub fn tangle(seed: u64, size: StepCount) -> Recipe {
+  var rng = random.new(seed), ingredients = List<Ingredient>()
+  var steps = List.filled_by(size, at => step("s{at}", "", served: true))
+  for at in 0..size {
+    if steps[at].takes.is_empty() or rng.below(3) == 0 {
+      amount = "{1 + rng.below(999)}/{1 + rng.below(9)}"
+      ingredients.push(ingredient("i{at}", amount, unit: if at % 2 == 0 { "g" } else { "" }))
+      split("i{at}", edit steps[at..], edit rng)
+    }
+
+    if at + 1 < size and rng.below(5) > 0 {
+      steps[at].served = false
+      split("s{at}", edit steps[at + 1..], edit rng)
+    }
+  }
+
+  rng.shuffle(edit steps)
+  Recipe { title: "Tangle", ingredients, steps }
+}
+
+// The first of the steps always gets a portion.
+fn split(id: Str, edit among: [Step], edit rng: random.Rng) {
+  var weights = List.filled(among.size, 0)
+  weights[0] = 1 + rng.below(9)
+  for _ in 0..rng.below(4) { weights[rng.below(among.size)] += 1 + rng.below(9) }
+  for at, weight in weights {
+    if weight > 0 { among[at].takes += takes("{id}:{weight}/{weights.sum()}") }
   }
 }

@@ -26,11 +26,14 @@ pub fn Workable.of(written: Recipe) -> Workable {
     result.recipe.title == written.title
       and result.recipe.ingredients == written.ingredients
       and is_permutation(result.recipe.steps, written.steps)
+      and order.keeps_order(result.recipe.steps, written.steps)
   }
 
   arranged = Recipe { ..written, steps: order.sorted(written.steps) }
   problems = shape_problems(arranged) + order.problems(arranged) + balance.problems(arranged)
   if not problems.is_empty() { fail Unworkable { problems } }
+  proof recipe.ids_in_any_order(written, arranged)
+  proof order.an_order_is_found(written, arranged.steps)
   Workable { recipe: arranged }
 }
 

@@ -1,4 +1,4 @@
-import ./samples { egusi, ingredient, step, takes }
+import ./samples { egusi, ingredient, step, StepCount, takes, tangle }
 
 // Returns the steps' order, or else the problems.
 fn verdict(written: Recipe) -> Text {
@@ -31,6 +31,36 @@ test "steps that don't depend on each other keep the cook's order" {
     it.ingredients.push(ingredient("garri", "2"))
     it.steps.insert(at, step("eba", "garri", served: true))
   }) == expected.join(" ")
+}
+
+test "any balanced flow is accepted, with each step the cook's first that can start" (
+  seed: u64,
+  size: StepCount,
+) {
+  written = tangle(seed, size)
+  var at_hand = written.ingredients.map(it => it.id)
+  found = Workable.of(written).recipe
+  for next in found.steps {
+    ready = written.steps.filter(step => {
+      not at_hand.has(step.id) and step.takes.all(it => at_hand.has(it.from))
+    })
+
+    expect next == ready[0]
+    at_hand.push(next.id)
+  }
+
+  // A saved recipe is put in order again when it's loaded, which mustn't change it.
+  expect Workable.of(found).recipe == found
+}
+
+test "the longest chain is put in order, and refused if its ends are joined" {
+  var chain = Recipe { title: "Chain", ingredients: [ingredient("s0", "1")], steps: [] }
+  for n in reverse 1..=100 { chain.steps.push(step("s{n}", "s{n - 1}", served: n == 100)) }
+  expect Workable.of(chain).recipe.steps == chain.steps.reversed()
+
+  chain.steps[0].served = false
+  chain.steps[99].takes += takes("s100")
+  expect verdict(chain).split(',').all(it => it.trim().starts_with("circular"))
 }
 
 test "a step can't take what's never made" {
