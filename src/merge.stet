@@ -145,8 +145,8 @@ fn combine_orders(
   step: Str?,
   edit clashes: List<Problem>,
 ) -> List<Id> {
-  kept = Set.of(keys.base).intersection(Set.of(keys.main)).intersection(Set.of(keys.edited))
-  orders = keys.map(list => list.filter(key => kept.has(key)))
+  compared = keys_to_compare(keys)
+  orders = keys.map(list => list.filter(key => compared.has(key)))
   follows_main = settle(orders, what, step, edit clashes) == orders.main
   (leader, other) = if follows_main { (keys.main, keys.edited) } else { (keys.edited, keys.main) }
   var combined = copy leader, next = 0
@@ -160,4 +160,20 @@ fn combine_orders(
   }
 
   combined
+}
+
+// A list's order is that of what both sides have kept. What both have added only counts if they put
+// it in different places, which makes three different orders, and so a clash.
+fn keys_to_compare(keys: Versions<List<Id>>) -> Set<Id> {
+  shared = Set.of(keys.main).intersection(Set.of(keys.edited))
+  kept = shared.intersection(Set.of(keys.base))
+  placed_apart = shared.difference(kept).any(key => {
+    keys_before(key, keys.main, shared) != keys_before(key, keys.edited, shared)
+  })
+
+  if placed_apart { shared } else { kept }
+}
+
+fn keys_before(key: Id, list: [Id], among: Set<Id>) -> Set<Id> {
+  Set.of(list[..list.find(key) else panic("both sides have it")]).intersection(among)
 }

@@ -54,9 +54,26 @@ test "two new orders clash" {
     .clashes_on("the order of the steps")
 }
 
+test "adding the same step in different places is a clash" {
+  fish = step("fish", "beef")
+  expect both(it => it.steps.insert(1, fish), it => it.steps.insert(1, fish)).clashes.is_empty()
+
+  combined = both(it => it.steps.push(fish), it => it.steps.insert(0, fish))
+  expect combined.clashes_on("the order of the steps")
+  expect combined.recipe.steps[0] == fish
+}
+
 // The rest compares `combine` with a model, in which a recipe is a flat set of facts. There are few
 // ids and values, so that the two sides often touch the same thing.
 type Few = Int where 1 <= it <= 3
+type Source = ingredient(Few) | step(Few)
+
+fn Source.id(self) -> Text {
+  match self {
+    :ingredient(n) => "i{n}"
+    :step(n) => "s{n}"
+  }
+}
 
 type Change =
   | retitle(Few)
@@ -67,11 +84,14 @@ type Change =
   | reword(Few, Few)
   | set_makes(Few, Few)
   | serve(Few, Bool)
-  | set_portion(Few, Few, Few)
-  | drop_portion(Few, Few)
+  | set_portion(Few, Source, Few)
+  | drop_portion(Few, Source)
   | drop_step(Few)
+  | move_ingredient(Few, Few)
+  | move_step(Few, Few)
+  | move_portion(Few, Source, Few)
 
-// Changing something that isn't there adds it. The lists stay sorted, as the model has no order.
+// Changing or moving something that isn't there adds it.
 fn after(start: Recipe, changes: [Change]) -> Recipe {
   var result = copy start
   for change in changes {
@@ -85,12 +105,15 @@ fn after(start: Recipe, changes: [Change]) -> Recipe {
       :set_makes(id, n) => result.with_step(id, it => it.makes = "{n}")
       :serve(id, served) => result.with_step(id, it => it.served = served)
       :set_portion(id, from, n) => result.with_step(id, it => {
-        it.takes.retain(taken => taken.from != "i{from}")
-        it.takes += takes("i{from}:1/{n}")
-        it.takes.sort_by(taken => taken.from[..])
+        at = place(edit it.takes, Take { from: from.id() })
+        it.takes[at].portion = number("1/{n}")
       })
       :drop_portion(id, from) =>
-        result.with_step(id, it => it.takes.retain(taken => taken.from != "i{from}"))
+        result.with_step(id, it => it.takes.retain(taken => taken.from != from.id()))
+      :move_ingredient(id, to) => move(edit result.ingredients, ingredient("i{id}", "1"), to)
+      :move_step(id, to) => move(edit result.steps, step("s{id}", "i1"), to)
+      :move_portion(id, from, to) =>
+        result.with_step(id, it => move(edit it.takes, Take { from: from.id() }, to))
       :drop_step(id) => result.steps.retain(it => it.id != "s{id}")
     }
   }
@@ -98,20 +121,27 @@ fn after(start: Recipe, changes: [Change]) -> Recipe {
   result
 }
 
+// Returns where the item with this one's key is, and adds this one if there's none.
+fn place<T: Part>(edit items: List<T>, new: T) -> Size {
+  if items.find_where(it => it.key() == new.key()) is some(at) { return at }
+  items.push(new)
+  items.size - 1
+}
+
+fn move<T: Part>(edit items: List<T>, new: T, to: Few) {
+  at = place(edit items, new)
+  item = items.remove(at)
+  items.insert(min(to - 1, items.size), item)
+}
+
 fn Recipe.with_ingredient(edit self, id: Few, change: fn(edit Ingredient)) {
-  if not @ingredients.any(it => it.id == "i{id}") { @ingredients.push(ingredient("i{id}", "1")) }
-  @ingredients.sort_by(it => it.id[..])
-  for edit item in @ingredients {
-    if item.id == "i{id}" { change(edit item) }
-  }
+  at = place(edit @ingredients, ingredient("i{id}", "1"))
+  change(edit @ingredients[at])
 }
 
 fn Recipe.with_step(edit self, id: Few, change: fn(edit Step)) {
-  if not @steps.any(it => it.id == "s{id}") { @steps.push(step("s{id}", "i1")) }
-  @steps.sort_by(it => it.id[..])
-  for edit item in @steps {
-    if item.id == "s{id}" { change(edit item) }
-  }
+  at = place(edit @steps, step("s{id}", "i1"))
+  change(edit @steps[at])
 }
 
 // Each fact is kept under the id of what it's about, and its own name.
@@ -133,24 +163,55 @@ fn facts(of: Recipe) -> Map<(Text, Text), Text> {
   found
 }
 
-test "every change of both sides is kept, unless they clash" (
-  history: [Change],
-  theirs: [Change],
-  mine: [Change],
-) {
-  start = after(Recipe { title: "1", ingredients: [], steps: [] }, history)
-  recipes = Versions {
-    base: start,
-    main: after(start, theirs.first_items(4)),
-    edited: after(start, mine.first_items(4)),
-  }
+// The ids in each of the recipe's lists. A step's portions are under that step's id.
+fn orders(of: Recipe) -> Map<Text, List<Text>> {
+  var found = Map<Text, List<Text>>()
+  found["ingredients"] = of.ingredients.map<Text>(it => it.id)
+  found["steps"] = of.steps.map<Text>(it => it.id)
+  for it in of.steps { found[it.id] = it.takes.map<Text>(taken => taken.from) }
+  found
+}
 
+// Says that one id comes somewhere before another.
+fn pairs(ids: [Text]) -> List<(Text, Text)> {
+  var found = List<(Text, Text)>()
+  for at, later in ids { found += ids[..at].map(earlier => (earlier, later)) }
+  found
+}
+
+// Whether this side has turned round two things that the other side still has too.
+fn rearranges(side: [Text], base: [Text], other: [Text]) -> Bool {
+  pairs(side).any(((a, b)) => pairs(base).has((b, a)) and other.has(a) and other.has(b))
+}
+
+// Where the sides disagree on which of two things is first, just one of them may have chosen that.
+fn orders_clash(base: [Text], main: [Text], edited: [Text]) -> Bool {
+  both_rearrange = rearranges(main, base, edited) and rearranges(edited, base, main)
+  pairs(main).any(((a, b)) => {
+    pairs(edited).has((b, a)) and (both_rearrange or not base.has(a) or not base.has(b))
+  })
+}
+
+fn check_order(side: [Text], base: [Text], other: [Text], combined: [Text]) {
+  (wanted, found) = (side.filter(id => combined.has(id)), combined.filter(id => side.has(id)))
+  if rearranges(side, base, other) or not rearranges(other, base, side) { expect found == wanted }
+
+  // Even in the other side's order, what this side added still follows what it did.
+  for at, id in wanted {
+    if not base.has(id) and not other.has(id) {
+      expect found[..found.find(id) else panic("it's in both")].last() == wanted[..at].last()
+    }
+  }
+}
+
+fn check_against_model(recipes: Versions<Recipe>) {
   (base, main, edited) = (facts(recipes.base), facts(recipes.main), facts(recipes.edited))
   keys = base.keys() + main.keys() + edited.keys()
+  lists = (orders(recipes.base), orders(recipes.main), orders(recipes.edited))
 
   // Two sides clash if they give a fact different new values, or if one adds or removes a thing
   // that the other has also touched, and they don't end up agreeing about it.
-  do_clash = keys.any(key => {
+  facts_clash = keys.any(key => {
     is_everywhere = [base, main, edited].all(side => side.has((key.0, "name")))
     compared = keys.filter(other => if is_everywhere { other == key } else { other.0 == key.0 })
     differ(base, main, compared)
@@ -158,14 +219,69 @@ test "every change of both sides is kept, unless they clash" (
       and differ(main, edited, compared)
   })
 
+  lists_clash = (lists.1.keys() + lists.2.keys()).any(name => {
+    match (lists.0.get(name), lists.1.get(name), lists.2.get(name)) {
+      (some(was), some(theirs), some(mine)) => orders_clash(was, theirs, mine)
+      (was, theirs, mine) => was != theirs and was != mine and theirs != mine
+    }
+  })
+
   combined = combine(recipes)
-  expect combined.clashes.is_empty() != do_clash
-  if do_clash { return }
+  expect combined.clashes.is_empty() != (facts_clash or lists_clash)
+
+  // Even a variation's combination has nothing twice, so it can be merged in its turn.
+  expect orders(combined.recipe).all((_, ids) => Set.of(ids).size == ids.size)
+  if facts_clash or lists_clash { return }
 
   found = facts(combined.recipe)
   for key in keys + found.keys() {
     expect found.get(key)
       == if differ(base, edited, [key]) { edited.get(key) } else { main.get(key) }
+  }
+
+  for name, ids in orders(combined.recipe) {
+    (was, theirs, mine) = (ids_in(lists.0, name), ids_in(lists.1, name), ids_in(lists.2, name))
+    check_order(theirs, was, mine, ids)
+    check_order(mine, was, theirs, ids)
+  }
+}
+
+fn ids_in(lists: Map<Text, List<Text>>, name: Str) -> List<Text> { lists.get(name) else [] }
+
+test "every change of both sides is kept, unless they clash" (
+  history: [Change],
+  theirs: [Change],
+  mine: [Change],
+) {
+  start = after(Recipe { title: "1", ingredients: [], steps: [] }, history)
+  check_against_model(Versions {
+    base: start,
+    main: after(start, theirs.first_items(4)),
+    edited: after(start, mine.first_items(4)),
+  })
+}
+
+// Every list of some of these ids, in every order.
+fn arrangements(ids: [Text]) -> List<List<Text>> {
+  var found: List<List<Text>> = [[]]
+  for first in ids {
+    found += arrangements(ids.filter(id => id != first)).map(rest => [first] + rest)
+  }
+
+  found
+}
+
+fn with_steps(ids: [Text]) -> Recipe {
+  Recipe { title: "1", ingredients: [], steps: ids.map(id => step(id, "")) }
+}
+
+test "every way for two cooks to add, remove and rearrange four steps agrees with the model" {
+  set_time_limit(120s)
+  ids: List<Text> = ["a", "b", "c", "d"]
+  base = with_steps(ids[..each(0..=4)])
+  sides = arrangements(ids).map(it => with_steps(it))
+  for main in sides {
+    for edited in sides { check_against_model(Versions { base, main, edited }) }
   }
 }
 
