@@ -1,4 +1,5 @@
 // Combines an edit with what has happened to the main recipe since the edit began.
+import ./order
 import ./problem { Problem }
 import ./recipe { Id, Ingredient, Recipe, Step, Take }
 import ./workable { Workable }
@@ -15,13 +16,24 @@ pub data Unmerged { combined: Recipe, problems: List<Problem> }
 
 // Returns the next main recipe, or fails with Unmerged.
 pub fn into_main(recipes: Versions<Recipe>) -> Workable {
-  Combination { recipe: combined, clashes } = combine(recipes)
+  Combination { recipe: combined, clashes } = combine_in_either_order(recipes)
   next = Workable.of(combined) catch e {
     fail Unmerged { combined, problems: clashes + e.problems }
   }
 
   if not clashes.is_empty() { fail Unmerged { combined, problems: clashes } }
   next
+}
+
+// The main recipe's steps were sorted when it was saved, so the very change that it already has can
+// look like another order. An edit only clashes if it still does once it's been sorted too.
+fn combine_in_either_order(recipes: Versions<Recipe>) -> Combination {
+  as_written = combine(recipes)
+  if as_written.clashes.is_empty() { return as_written }
+
+  edited = Recipe { ..recipes.edited, steps: order.sorted(recipes.edited.steps) }
+  as_sorted = combine(Versions { ..recipes, edited })
+  if as_sorted.clashes.is_empty() { as_sorted } else { as_written }
 }
 
 fn combine(recipes: Versions<Recipe>) -> Combination {

@@ -1,4 +1,4 @@
-import ./samples { egusi, ingredient, number, step, takes }
+import ./samples { egusi, ingredient, number, step, StepCount, takes, tangle }
 
 fn changed(change: fn(edit Recipe)) -> Recipe {
   var result = egusi()
@@ -61,6 +61,33 @@ test "adding the same step in different places is a clash" {
   combined = both(it => it.steps.push(fish), it => it.steps.insert(0, fish))
   expect combined.clashes_on("the order of the steps")
   expect combined.recipe.steps[0] == fish
+}
+
+test "the same change isn't a clash because the main recipe's steps have since been put in order" {
+  sent = changed(it => {
+    it.ingredients.push(ingredient("fish", "1"))
+    it.steps[2].takes += takes("fried")
+    it.steps.push(step("fried", "fish"))
+  })
+
+  first = into_main(Versions { base: egusi(), main: egusi(), edited: sent }).recipe
+  expect first.steps.map(it => it.id) == ["stock", "paste", "fried", "soup"]
+
+  second = Versions { base: egusi(), main: first, edited: Recipe { ..sent, title: "With fish" } }
+  expect into_main(second).recipe == Recipe { ..first, title: "With fish" }
+}
+
+test "an edit that's sent twice changes nothing the second time" (
+  seed: u64,
+  other_seed: u64,
+  size: StepCount,
+) {
+  base = Workable.of(tangle(seed, size)).recipe
+  for edited in [Recipe { ..base, steps: base.steps.reversed() }, tangle(other_seed, size)] {
+    main = into_main(Versions { base, main: base, edited }).recipe
+    expect main == Workable.of(edited).recipe
+    expect into_main(Versions { base, main, edited }).recipe == main
+  }
 }
 
 // The rest compares `combine` with a model, in which a recipe is a flat set of facts. There are few
