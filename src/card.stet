@@ -35,7 +35,7 @@ pub fn Card.of(recipe: Recipe, pot: Pot) -> Card {
 
 // Scales the card back to the single pot. Fails with 400 if it can't be read as a recipe at all.
 pub fn Card.to_recipe(self) -> Recipe {
-  claim if succeeds { @shows(result) }
+  claim if succeeds { @shows(result) and result.has_distinct_ids() }
 
   var ingredients = List<Ingredient>()
   for at, measured in @ingredients {

@@ -1,4 +1,6 @@
 // Combines an edit with what has happened to the main recipe since the edit began.
+part merged
+
 import ./order
 import ./problem { Problem }
 import ./recipe { Id, Ingredient, Recipe, Step, Take }
@@ -16,27 +18,42 @@ pub data Unmerged { combined: Recipe, problems: List<Problem> }
 
 // Returns the next main recipe, or fails with Unmerged.
 pub fn into_main(recipes: Versions<Recipe>) -> Workable {
+  claim if succeeds and recipes.edited.has_distinct_ids() { is_merged(recipes, result.recipe) }
+
   Combination { recipe: combined, clashes } = combine_in_either_order(recipes)
   next = Workable.of(combined) catch e {
     fail Unmerged { combined, problems: clashes + e.problems }
   }
 
   if not clashes.is_empty() { fail Unmerged { combined, problems: clashes } }
+  proof recipe.ids_are_apart(next.recipe)
+  proof same_in_any_order(combined.steps, next.recipe.steps)
   next
 }
 
 // The main recipe's steps were sorted when it was saved, so the very change that it already has can
 // look like another order. An edit only clashes if it still does once it's been sorted too.
 fn combine_in_either_order(recipes: Versions<Recipe>) -> Combination {
+  claim if result.clashes.is_empty() and recipes.edited.has_distinct_ids() {
+    is_merged(recipes, result.recipe)
+  }
+
   as_written = combine(recipes)
   if as_written.clashes.is_empty() { return as_written }
 
   edited = Recipe { ..recipes.edited, steps: order.sorted(recipes.edited.steps) }
+  prove if recipes.edited.has_distinct_ids() { recipes.edited.steps.all_distinct(it => it.id) } by {
+    recipe.ids_are_apart(recipes.edited)
+  }
+
+  proof same_in_any_order(edited.steps, recipes.edited.steps)
   as_sorted = combine(Versions { ..recipes, edited })
   if as_sorted.clashes.is_empty() { as_sorted } else { as_written }
 }
 
 fn combine(recipes: Versions<Recipe>) -> Combination {
+  claim if result.clashes.is_empty() { is_merged(recipes, result.recipe) }
+
   var clashes = List<Problem>()
   title = settle(recipes.map(it => it.title), "the title", none, edit clashes)
   ingredients = combine_lists(recipes.map(it => it.ingredients), none, edit clashes)
@@ -57,9 +74,12 @@ fn settle<T: Equal + Copy>(
 ) -> T {
   // Unless a clash is reported, neither side's change is lost.
   claim if clashes.size == (old clashes).size {
-    (value.edited == value.base or result == value.edited)
-      and (value.main == value.base or result == value.main)
+    keeps_both(value.base, value.main, value.edited, result)
   }
+
+  // One is only reported if the two have made different changes.
+  claim (clashes.size > (old clashes).size)
+    == (value.main != value.base and value.edited != value.base and value.main != value.edited)
 
   claim result == value.main or result == value.edited
   claim clashes.size >= (old clashes).size
@@ -77,12 +97,37 @@ fn settle<T: Equal + Copy>(
 trait Part: Equal + Copy + Owned {
   const plural: Str
   key(self) -> Id
+
+  // Whether each field of `merged` has both sides' changes.
+  spec is_merged(base: Self, main: Self, edited: Self, merged: Self) -> Bool
+
   combine(versions: Versions<Self>, step: Str?, edit clashes: List<Problem>) -> Self
+    claim clashes.size >= (old clashes).size
+    claim if versions.main.key() == versions.base.key() == versions.edited.key() {
+      result.key() == versions.base.key()
+        and (clashes.size > (old clashes).size
+          or Self.is_merged(versions.base, versions.main, versions.edited, result))
+    }
 }
 
 Ingredient is Part {
   plural = "the ingredients"
   fn key(self) -> Id { @id }
+
+  spec fn is_merged(
+    base: Ingredient,
+    main: Ingredient,
+    edited: Ingredient,
+    merged: Ingredient,
+  ) -> Bool {
+    keeps_both(base.name, main.name, edited.name, merged.name)
+      and keeps_both(
+        (base.amount, base.unit),
+        (main.amount, main.unit),
+        (edited.amount, edited.unit),
+        (merged.amount, merged.unit),
+      )
+  }
 
   fn combine(
     versions: Versions<Ingredient>,
@@ -103,6 +148,13 @@ Step is Part {
   plural = "the steps"
   fn key(self) -> Id { @id }
 
+  spec fn is_merged(base: Step, main: Step, edited: Step, merged: Step) -> Bool {
+    keeps_both(base.text, main.text, edited.text, merged.text)
+      and keeps_both(base.makes, main.makes, edited.makes, merged.makes)
+      and keeps_both(base.served, main.served, edited.served, merged.served)
+      and is_list_merged(base.takes, main.takes, edited.takes, merged.takes)
+  }
+
   fn combine(versions: Versions<Step>, _step: Str?, edit clashes: List<Problem>) -> Step {
     id = versions.base.id
     Step {
@@ -119,6 +171,10 @@ Take is Part {
   plural = "the portions"
   fn key(self) -> Id { @from }
 
+  spec fn is_merged(base: Take, main: Take, edited: Take, merged: Take) -> Bool {
+    keeps_both(base.portion, main.portion, edited.portion, merged.portion)
+  }
+
   fn combine(versions: Versions<Take>, step: Str?, edit clashes: List<Problem>) -> Take {
     settle(versions, describe(versions.base.from, step), step, edit clashes)
   }
@@ -130,10 +186,29 @@ fn combine_lists<T: Part>(
   step: Str?,
   edit clashes: List<Problem>,
 ) -> List<T> {
+  claim clashes.size >= (old clashes).size
+  claim if clashes.size == (old clashes).size {
+    is_list_merged(lists.base, lists.main, lists.edited, result)
+  }
+
   keys = lists.map(list => list.map(it => it.key()))
-  by_key = lists.map(list => Map.of(list, it => (it.key(), it)))
+  by_key = lists.map(list => index(list))
   var combined = List<T>()
-  for key in combine_orders(keys, "the order of {describe(T.plural, step)}", step, edit clashes) {
+  all_keys = combine_orders(keys, "the order of {describe(T.plural, step)}", step, edit clashes)
+  for at, key in all_keys {
+    invariant clashes.size >= (old clashes).size
+    invariant every id: Id { all_keys[..at].has(id) or with_key(combined, id) is none }
+    invariant if clashes.size == (old clashes).size {
+      every id in all_keys[..at] {
+        is_item_merged(
+          with_key(lists.base, id),
+          with_key(lists.main, id),
+          with_key(lists.edited, id),
+          with_key(combined, id),
+        )
+      }
+    }
+
     item = by_key.map<T?>(it => it.get(key))
     if item is Versions { base: some(base), main: some(main), edited: some(edited) } {
       combined.push(T.combine(Versions { base, main, edited }, step, edit clashes))
@@ -143,6 +218,19 @@ fn combine_lists<T: Part>(
   }
 
   combined
+}
+
+fn index<T: Part>(items: [T]) -> Map<Id, T> {
+  claim every key: Id { result.get(key) == with_key(items, key) }
+
+  var found = Map<Id, T>()
+  for at, item in items {
+    invariant every key: Id { found.get(key) == with_key(items[..at], key) }
+
+    found[item.key()] = item
+  }
+
+  found
 }
 
 fn describe(what: Str, step: Str?) -> Text {
@@ -157,12 +245,17 @@ fn combine_orders(
   step: Str?,
   edit clashes: List<Problem>,
 ) -> List<Id> {
+  claim clashes.size >= (old clashes).size
+  claim every key in keys.main + keys.edited { result.has(key) }
+
   compared = keys_to_compare(keys)
   orders = keys.map(list => list.filter(key => compared.has(key)))
   follows_main = settle(orders, what, step, edit clashes) == orders.main
   (leader, other) = if follows_main { (keys.main, keys.edited) } else { (keys.edited, keys.main) }
   var combined = copy leader, next = 0
-  for key in other {
+  for done, key in other {
+    invariant every earlier in leader + other[..done] { combined.has(earlier) }
+
     if combined.find(key) is some(at) {
       next = at + 1
     } else {

@@ -1,0 +1,53 @@
+// What it means for a merge to lose nobody's change.
+part of merge
+
+// Whichever side changed the value has its way, and if neither did then it stays.
+spec fn keeps_both<T: Exact + Equal>(base: T, main: T, edited: T, merged: T) -> Bool {
+  (main == base or merged == main)
+    and (edited == base or merged == edited)
+    and (merged == main or merged == edited)
+}
+
+// This leaves out the order of the lists, which is only tested.
+spec fn is_merged(recipes: Versions<Recipe>, merged: Recipe) -> Bool {
+  Versions { base, main, edited } = recipes
+  keeps_both(base.title, main.title, edited.title, merged.title)
+    and is_list_merged(base.ingredients, main.ingredients, edited.ingredients, merged.ingredients)
+    and is_list_merged(base.steps, main.steps, edited.steps, merged.steps)
+}
+
+spec fn is_list_merged<T: Part>(base: [T], main: [T], edited: [T], merged: [T]) -> Bool {
+  every id: Id {
+    is_item_merged(
+      with_key(base, id),
+      with_key(main, id),
+      with_key(edited, id),
+      with_key(merged, id),
+    )
+  }
+}
+
+// What's in every version is merged field by field. What's added or removed is one change.
+spec fn is_item_merged<T: Part>(base: T?, main: T?, edited: T?, merged: T?) -> Bool {
+  if (base, main, edited) is (some(was), some(theirs), some(mine)) {
+    merged is some(found) and T.is_merged(was, theirs, mine, found)
+  } else {
+    keeps_both(base, main, edited, merged)
+  }
+}
+
+spec fn with_key<T: Part>(items: [T], key: Id) -> T? {
+  claim if result is some(found) { items.has(found) and found.key() == key }
+  claim (result is none) == every item in items { item.key() != key }
+
+  last = items.last() else return none
+  if last.key() == key { last } else { with_key(items[..items.size - 1], key) }
+}
+
+// Sorting the steps doesn't change which one has an id.
+proof fn same_in_any_order(a: [Step], b: [Step]) {
+  require is_permutation(a, b)
+  claim if b.all_distinct(it => it.id) {
+    every id: Id { with_key(a, id) == with_key(b, id) }
+  }
+}
