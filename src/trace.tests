@@ -1,5 +1,6 @@
+import ./exact { Ratio, ratio, total }
 import ./recipe { Recipe }
-import ./samples { egusi, ingredient, number, step, takes }
+import ./samples { egusi, ingredient, number, step, StepCount, takes, tangle }
 
 fn traced(written: Recipe, id: Str, pot: Str = "1") -> Trace {
   follow(Workable.of(written), id, number(pot)) else panic("the recipe has that id")
@@ -74,4 +75,59 @@ fn adds_up_to(numbers: [Text], expected: Int) -> Bool {
   }
 
   top == expected * bottom
+}
+
+// How much of the traced thing the trace says is in `source`.
+fn Trace.share_in(self, source: Str) -> Ratio {
+  if source == @id { return ratio("1") }
+  total(@moves.filter(it => it.to == source).map(it => ratio(it.share)))
+}
+
+fn is_amount(printed: Text?, share: Str, whole: Ratio?) -> Bool {
+  some(all) = whole else return printed is none
+  printed is some(amount) and ratio(amount).equals(all.times(ratio(share)))
+}
+
+// `whole` is the amount that's traced, if it's an ingredient.
+fn check_trace(main: Workable, id: Str, pot: Pot, whole: Ratio?) {
+  found = follow(main, id, pot) else panic("the recipe has that id")
+  expect total(found.served.map(it => ratio(it.share))).equals(ratio("1"))
+
+  // It lists just the portions and the dishes that have some of it.
+  var reached: List<Text> = [id], moves = List<(Id, Id, Portion)>()
+  for step in main.recipe.steps {
+    for taken in step.takes.filter(it => reached.has(it.from)) {
+      moves.push((taken.from, step.id, taken.portion))
+      reached.push(step.id)
+    }
+  }
+
+  expect found.moves.map(it => (it.from, it.to, it.portion)) == moves
+  expect found.served.map(it => (it.step, it.dish))
+    == main.recipe.steps
+      .filter(it => it.served and reached.has(it.id)).map<(Id, Text)>(it => (it.id, it.makes))
+
+  for move in found.moves {
+    expect ratio(move.share).equals(found.share_in(move.from).times(ratio("{move.portion}")))
+    expect is_amount(move.amount, move.share, whole)
+  }
+
+  for dish in found.served {
+    expect ratio(dish.share).equals(found.share_in(dish.step))
+    expect is_amount(dish.amount, dish.share, whole)
+  }
+}
+
+test "in any flow, every ingredient and result is traced move by move, and all of it is served" (
+  seed: u64,
+  size: StepCount,
+  pot: Pot,
+) {
+  set_time_limit(120s)
+  main = Workable.of(tangle(seed, size))
+  for it in main.recipe.ingredients {
+    check_trace(main, it.id, pot, ratio("{it.amount}").times(ratio("{pot}")))
+  }
+
+  for it in main.recipe.steps { check_trace(main, it.id, pot, none) }
 }
