@@ -1,4 +1,5 @@
-import ./samples { egusi, number }
+import ./exact { Ratio, ratio, total }
+import ./samples { egusi, number, StepCount, tangle }
 
 test "steps are printed in a workable order, with each portion measured for the pot" {
   var written = egusi()
@@ -38,4 +39,62 @@ test "the largest amount is printed exactly in the largest pot" {
   var written = egusi()
   written.ingredients[1].amount = number("1000000000")
   expect print(Workable.of(written), number("1000")).contains("- 666666666666 2/3 onions (2/3")
+}
+
+// The lines of a part of the page that begin with a dash.
+fn listed(part: Str) -> List<Text> { part.lines().filter_map<Text>(it => it.strip_prefix("- ")) }
+
+// Returns the amount in a line such as "1 1/2 g salt (1/3 of the total)", if it's of this thing.
+fn amount_in(line: Str, thing: Str) -> Ratio? {
+  ratio(try line.cut_text(" (").0.strip_suffix(" {thing}"))
+}
+
+test "on any page, what the steps measure out adds up to the list of ingredients" (
+  seed: u64,
+  size: StepCount,
+  pot: Pot,
+) {
+  main = Workable.of(tangle(seed, size))
+  page = print(main, pot)
+  parts = page.split_text("\nStep ").map(part => listed(part))
+  (shopping, steps) = (parts[0], parts[1..])
+  expect shopping.size == main.recipe.ingredients.size
+  expect steps.map(it => it.size) == main.recipe.steps.map(it => it.takes.size)
+
+  for at, ingredient in main.recipe.ingredients {
+    thing: Text = "{ingredient.unit} {ingredient.name}".trim()
+    bought = amount_in(shopping[at], thing) else panic("the list has another thing there")
+    expect bought.equals(ratio("{ingredient.amount}").times(ratio("{pot}")))
+    expect total(steps.flat_map(lines => lines.filter_map(it => amount_in(it, thing))))
+      .equals(bought)
+
+    // Each step gets its own portion, and not another's.
+    for place, step in main.recipe.steps {
+      line = step.takes.find_where(it => it.from == ingredient.id) else continue
+      measured = amount_in(steps[place][line], thing) else panic("the step has another thing there")
+      expect measured.equals(bought.times(ratio("{step.takes[line].portion}")))
+    }
+  }
+}
+
+test "on any page, later steps take all of a result, and name the step that made it" (
+  seed: u64,
+  size: StepCount,
+) {
+  main = Workable.of(tangle(seed, size))
+  page = print(main, fraction.one)
+  parts = page.split_text("\nStep ").list()
+  for at, step in main.recipe.steps {
+    expect parts[at + 1].starts_with("{at + 1}\n")
+    expect parts[at + 1].ends_with(
+      "\n{step.text}\n{if step.served { "Serve" } else { "Makes" }}: {step.makes}\n"
+    )
+
+    portions = parts[at + 2..].flat_map(part => listed(part)).filter_map(line => {
+      part = try line.strip_suffix(" the {step.makes} from step {at + 1}")
+      ratio(if part == "all" { "1" } else { try part.strip_suffix(" of") })
+    })
+
+    expect total(portions).equals(ratio(if step.served { "0" } else { "1" }))
+  }
 }
