@@ -44,7 +44,9 @@ pub spec fn keeps_order(steps: [Step], written: [Step]) -> Bool {
 pub fn sorted(steps: [Step]) -> List<Step> {
   claim is_permutation(result, steps)
   claim every other: List<Step> {
-    if steps.all_distinct(it => it.id) and is_permutation(other, steps) and is_cookable(other, steps) {
+    if steps.all_distinct(it => it.id)
+        and is_permutation(other, steps)
+        and is_cookable(other, steps) {
       is_cookable(result, steps) and keeps_order(result, steps)
     }
   }
@@ -58,11 +60,15 @@ pub fn sorted(steps: [Step]) -> List<Step> {
     invariant every id: Id {
       unmade.has(id) == (steps.any(it => it.id == id) and not done.any(it => it.id == id))
     }
+
     invariant if is_distinct {
       every later in 0..waiting.size {
-        every at in 0..later { place_in(steps, waiting[at]) < place_in(steps, waiting[later]) }
+        every at in 0..later {
+          place_in(steps, waiting[at]) < place_in(steps, waiting[later])
+        }
       }
     }
+
     invariant is_cookable(done, steps)
     invariant if is_distinct { keeps_order(done, steps) }
 
@@ -77,10 +83,10 @@ pub fn sorted(steps: [Step]) -> List<Step> {
   prove every step in waiting { not can_start(step, steps, done) }
   prove every other: List<Step> {
     if is_permutation(other, steps) and is_cookable(other, steps) { waiting.is_empty() }
-  } by { 
+  } by {
     prove every step in steps { other.has(step) }
     prove every step in other { steps.has(step) }
-    nothing_is_stuck(other, steps, done, waiting) 
+    nothing_is_stuck(other, steps, done, waiting)
   }
 
   done + waiting

@@ -31,7 +31,8 @@ proof fn nothing_is_stuck(order: [Step], written: [Step], done: [Step], waiting:
 spec fn has_all_it_takes(written: Recipe) -> Bool {
   every step in written.steps {
     every taken in step.takes {
-      written.ingredients.any(it => it.id == taken.from) or written.steps.any(it => it.id == taken.from)
+      written.ingredients.any(it => it.id == taken.from)
+        or written.steps.any(it => it.id == taken.from)
     }
   }
 }
@@ -40,7 +41,9 @@ proof fn in_order_if_cookable(written: Recipe, steps: List<Step>) {
   require written.has_distinct_ids(), is_permutation(steps, written.steps)
   claim if is_in_order(Recipe { ..written, steps }) { is_cookable(steps, written.steps) }
   claim if is_in_order(Recipe { ..written, steps }) { has_all_it_takes(written) }
-  claim if is_cookable(steps, written.steps) and has_all_it_takes(written) { is_in_order(Recipe { ..written, steps }) }
+  claim if is_cookable(steps, written.steps) and has_all_it_takes(written) {
+    is_in_order(Recipe { ..written, steps })
+  }
 
   ids_are_apart(written)
   prove every step in steps { written.steps.has(step) }
