@@ -17,7 +17,7 @@ pub spec fn is_balanced(recipe: Recipe) -> Bool {
 
 spec fn is_whole(portions: [Portion]) -> Bool { sum_top(portions) == sum_bottom(portions) }
 
-spec fn portions_of(recipe: Recipe, id: Str) -> [Portion] {
+pub spec fn portions_of(recipe: Recipe, id: Str) -> [Portion] {
   recipe.steps.flat_map(step => step.takes.filter(it => it.from == id).map(it => it.portion))
 }
 

@@ -51,8 +51,20 @@ pub fn Share.times(self, other: Share) -> Share {
 pub fn Share.compared_to_whole(self) -> Int { @top.compare(@bottom) }
 
 pub fn Share.reduced(self) -> Share {
+  claim result.top.value() * @bottom.value() == @top.value() * result.bottom.value()
+  claim if @bottom.value() > 0 { result.bottom.value() > 0 }
+
   common = @top.gcd(@bottom)
-  Share { top: divide(@top, common).quotient, bottom: divide(@bottom, common).quotient }
+  Share { top: cancel(@top, common), bottom: cancel(@bottom, common) }
+}
+
+// `gcd` isn't proved, so this checks that it gave a factor.
+fn cancel(number: Nat, factor: Nat) -> Nat {
+  claim result.value() * factor.value() == number.value() and factor.value() > 0
+
+  big.NatDivision { quotient, remainder } = divide(number, factor)
+  if not remainder.is_zero() { panic("a common factor leaves no remainder") }
+  quotient
 }
 
 fn divide(number: Nat, divisor: Nat) -> big.NatDivision {

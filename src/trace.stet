@@ -1,6 +1,7 @@
 // Follows each portion of an ingredient, or of what a step makes, all the way to the table.
 import json { Json }
 import ./card { Card }
+import ./flow
 import ./fraction { Portion, Pot }
 import ./recipe { Id, Take }
 import ./share { Share }
@@ -17,24 +18,21 @@ pub Trace is Json
 pub fn follow(main: Workable, id: Str, pot: Pot) -> Trace? {
   scaled = Card.of(main.recipe, pot)
   ingredient = scaled.ingredients.first_where(it => it.id == id)
-  name = ingredient?.name else (try scaled.steps.first_where(it => it.id == id)).makes
+  (key, name) = if ingredient is some(it) {
+    (it.id, it.name)
+  } else {
+    step = try scaled.steps.first_where(it => it.id == id)
+    (step.id, step.makes)
+  }
+
   whole = ingredient.map(it => Share.of(it.amount))
   var found = Trace { id, name, unit: ingredient?.unit, moves: [], served: [] }
-
-  // How much of the traced thing each source holds. The steps are in a workable order, so a
-  // source's share is complete before anything takes from it.
-  var held = Map<Text, Share>()
-  held[id] = Share.of(fraction.one)
+  held = flow.shares_of(main, key)
   for step in scaled.steps {
     for Take { from, portion } in step.takes {
       moved = (held.get(from) else continue).times(Share.of(portion))
       amount = whole.map(it => "{it.times(moved)}")
       found.moves.push(Move { from, to: step.id, portion, share: "{moved}", amount })
-      held[step.id] = if held.get(step.id) is some(earlier) {
-        earlier.plus(moved).reduced()
-      } else {
-        moved
-      }
     }
 
     if step.served and held.get(step.id) is some(share) {

@@ -1,0 +1,117 @@
+// For proofs only. Shares are awkward to add up, so a proof counts them in grains, which are small
+// enough that every portion is a whole number of them.
+import ../fraction { Portion }
+import ../share { Share, sum_bottom, sum_top }
+
+// The product of the numbers up to `n`, other than `skipped`.
+spec fn product(n: Int, skipped: Int) -> Int {
+  opaque
+
+  claim result > 0
+
+  if n <= 0 {
+    1
+  } else {
+    product(n - 1, skipped) * if n == skipped { 1 } else { n }
+  }
+}
+
+proof fn has_factor(n: Int, factor: Int) {
+  require factor >= 1
+  claim product(n, 0) == if factor <= n { product(n, factor) * factor } else { product(n, factor) }
+
+  if n > 0 { has_factor(n - 1, factor) }
+}
+
+// The grains in a whole.
+pub spec fn whole() -> Int {
+  opaque
+
+  claim result > 0
+
+  product(1000, 0)
+}
+
+proof fn whole_has_factor(factor: Int) {
+  require 1 <= factor <= 1000
+  claim whole() == product(1000, factor) * factor
+
+  has_factor(1000, factor)
+  prove whole() == product(1000, 0) by { unfold whole() 1 }
+}
+
+// The grains in a portion.
+pub spec fn of(portion: Portion) -> Int {
+  opaque
+
+  claim result * portion.bottom == portion.top * whole() by { whole_has_factor(portion.bottom) }
+
+  portion.top * product(1000, portion.bottom)
+}
+
+// Portions add up as their grains do.
+pub proof fn add_up(portions: [Portion]) {
+  claim portions.sum(it => of(it)) * sum_bottom(portions) == sum_top(portions) * whole()
+  claim sum_bottom(portions) > 0
+
+  if portions.last() is some(last) {
+    earlier = portions[..portions.size - 1]
+    add_up(earlier)
+    prove portions.sum(it => of(it)) == earlier.sum(it => of(it)) + of(last)
+    sums(
+      sum_top(earlier),
+      sum_bottom(earlier),
+      earlier.sum(it => of(it)),
+      last.top,
+      last.bottom,
+      of(last),
+      whole(),
+    )
+  }
+}
+
+// If a/b is m parts in `per`, and c/d is n, then their sum is m + n.
+pub proof fn sums(a: Int, b: Int, m: Int, c: Int, d: Int, n: Int, per: Int) {
+  require a * per == m * b, c * per == n * d
+  claim (a * d + c * b) * per == (m + n) * (b * d)
+}
+
+// Whether the share is `count` parts in `per`.
+pub spec fn measures(share: Share, count: Int, per: Int) -> Bool {
+  share.bottom.value() > 0 and share.top.value() * per == count * share.bottom.value()
+}
+
+// These follow a share's count through each thing that's done to it.
+pub proof fn finer(share: Share, count: Int, per: Int) {
+  claim if measures(share, count, per) { measures(share, whole() * count, whole() * per) }
+}
+
+pub proof fn portion_of(share: Share, portion: Portion, found: Share, count: Int, per: Int) {
+  require measures(share, count, per)
+  require found.top.value() == share.top.value() * portion.top
+  require found.bottom.value() == share.bottom.value() * portion.bottom
+  claim measures(found, count * of(portion), whole() * per)
+}
+
+pub proof fn sum_of(a: Share, b: Share, found: Share, m: Int, n: Int, per: Int) {
+  require measures(a, m, per), measures(b, n, per)
+  require found.top.value() == a.top.value() * b.bottom.value() + b.top.value() * a.bottom.value()
+  require found.bottom.value() == a.bottom.value() * b.bottom.value()
+  claim measures(found, m + n, per)
+
+  sums(a.top.value(), a.bottom.value(), m, b.top.value(), b.bottom.value(), n, per)
+}
+
+pub proof fn same_share(a: Share, found: Share, count: Int, per: Int) {
+  require measures(a, count, per), found.bottom.value() > 0
+  require found.top.value() * a.bottom.value() == a.top.value() * found.bottom.value()
+  claim measures(found, count, per)
+
+  prove (found.top.value() * per) * a.bottom.value()
+    == (count * found.bottom.value()) * a.bottom.value()
+}
+
+pub proof fn cancel(a: Int, b: Int, factor: Int) {
+  require a * factor == b * factor, factor > 0
+  claim a == b
+}
