@@ -72,16 +72,21 @@ A *card* is a recipe for one `pot`, as above. Numbers are exact, and are sent as
 - The portions taken from each ingredient, and from each result that isn't served, add up to exactly the whole. Nothing is taken from a served result. So no ingredient is forgotten.
 - Each step takes only ingredients and the results of earlier steps, and no two things share an id.
 
-**Proved:**
+**Proved,** for calls that return:
 - If a card is accepted, each amount is divided by its pot exactly, so a double pot's is halved, and nothing else changes. A card that's shown has each amount multiplied exactly.
-- Putting steps in order doesn't lose, add or change any.
-- For any one field, a merge keeps each side's change or reports a clash.
-- No route lets anyone but the keeper record a decision on a variation, or decides one twice. This trusts sign-in and the store.
+- If steps with distinct ids have any workable order, sorting them finds one. It loses, adds and changes no step, and a step is only overtaken while it waits for something that it takes.
+- A merge that succeeds keeps both cooks' changes, and makes up none. That covers the title, each field of every ingredient, step and portion, and whatever was added or removed, but not the order of a list. It needs an edit whose ids are distinct, which is proved of every card that's accepted, and only tested of a variation's combination.
+- The shares of an ingredient or a result that are worked out for the served steps add up to exactly the whole. Turning them into a trace's moves, dishes and amounts is only tested.
 
-**Checked on every write:** a recipe's keeper, its past revisions and its variations never change.
+**Proved of every route, and checked on every write too.** This trusts sign-in and the store.
+- A recipe's keeper, its past revisions and its variations never change.
+- Saving or rejecting a variation leaves the main recipe as it was.
+- A variation began from a revision that exists, and its `combined.base` was the latest when it was saved.
+- Only the keeper decides on a variation, and only once. An accepted one names a revision that exists, and that was the latest once it had been accepted.
 
 **Only tested:**
-- Merging whole recipes, against a plain model, and that each edit is merged or saved as a variation, with edits at the same time, crashes and disk faults.
-- That a workable order is found when there is one, and that good cards are accepted.
-- Reading and printing numbers, the printed instructions, and traces, including that all of an ingredient reaches the table.
+- That a merge keeps each cook's order, and finds a clash only where there is one. It's compared with a plain model, on generated edits and on every way to add, remove and rearrange four steps.
+- That the routes merge the right revisions and save the result, or else a variation. They're compared with a plain book through generated edits, decisions and crashes, and tried with edits at the same time and disk faults.
+- That good cards are accepted, that each move of a trace is right, and that what the printed steps measure out adds up to the list of ingredients. These run on generated recipes of up to 40 steps.
+- Reading and printing numbers.
 - That strangers are kept out.
