@@ -41,6 +41,7 @@ pub fn shares_of(main: Workable, id: Id) -> Map<Id, Share> {
   var held = Map<Id, Share>()
   held[id] = Share.of(fraction.one)
   for at, step in steps {
+    // Each share so far is what the proof's own count of grains says.
     invariant every source: Id {
       counts(held.get(source), grains_in(steps[..at], id, source), scale(at))
     }
@@ -48,7 +49,6 @@ pub fn shares_of(main: Workable, id: Id) -> Map<Id, Share> {
     spec before = held
     gathered = gather(step, held, proof_only(steps[..at]), id)
     if gathered is some(share) { held[step.id] = share }
-    prove steps[..at + 1][..at] == steps[..at]
     prove every source: Id {
       counts(held.get(source), grains_in(steps[..at + 1], id, source), scale(at + 1))
     } by {
@@ -84,15 +84,11 @@ fn gather(step: Step, held: Map<Id, Share>, done: ProofOnly<List<Step>>, id: Id)
   spec per = scale(done.size)
   spec var count = grains.whole() * grains_in(done, id, step.id)
   var found: Share? = copy held.get(step.id)
-  prove counts(found, count, grains.whole() * per) by {
-    if found is some(share) { grains.finer(share, grains_in(done, id, step.id), per) }
-  }
 
   for at, taken in step.takes {
     invariant count
       == grains.whole() * grains_in(done, id, step.id) + taken_by(step.takes[..at], done, id)
     invariant counts(found, count, grains.whole() * per)
-    invariant if found is none { not held.has(step.id) }
 
     spec more = grains_in(done, id, taken.from) * grains.of(taken.portion)
     prove taken_by(step.takes[..at + 1], done, id) == taken_by(step.takes[..at], done, id) + more

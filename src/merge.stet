@@ -42,9 +42,6 @@ fn combine_in_either_order(recipes: Versions<Recipe>) -> Combination {
   if as_written.clashes.is_empty() { return as_written }
 
   edited = Recipe { ..recipes.edited, steps: order.sorted(recipes.edited.steps) }
-  prove if recipes.edited.has_distinct_ids() { recipes.edited.steps.all_distinct(it => it.id) } by {
-    recipe.ids_are_apart(recipes.edited)
-  }
 
   proof same_in_any_order(edited.steps, recipes.edited.steps)
   as_sorted = combine(Versions { ..recipes, edited })
@@ -224,11 +221,7 @@ fn index<T: Part>(items: [T]) -> Map<Id, T> {
   claim every key: Id { result.get(key) == with_key(items, key) }
 
   var found = Map<Id, T>()
-  for at, item in items {
-    invariant every key: Id { found.get(key) == with_key(items[..at], key) }
-
-    found[item.key()] = item
-  }
+  for item in items { found[item.key()] = item }
 
   found
 }

@@ -102,10 +102,6 @@ pub proof fn an_order_is_found(written: Recipe, workable: List<Step>) {
 
   ids_are_apart(written)
   in_order_if_cookable(written, workable)
-  if sorted(written.steps) returns steps {
-    prove is_cookable(steps, written.steps)
-    in_order_if_cookable(written, steps)
-  }
 }
 
 pub fn problems(recipe: Recipe) -> List<Problem> {

@@ -59,19 +59,11 @@ pub proof fn ids_are_apart(of: Recipe) {
   claim every ingredient in of.ingredients {
     every step in of.steps { step.id != ingredient.id }
   }
-
-  ids = of.ingredients.map(it => it.id) + of.steps.map(it => it.id)
-  prove every at, ingredient in of.ingredients { ids[at] == ingredient.id }
-  prove every at, step in of.steps { ids[of.ingredients.size + at] == step.id }
 }
 
 pub proof fn ids_in_any_order(a: Recipe, b: Recipe) {
   require a.ingredients == b.ingredients, is_permutation(a.steps, b.steps)
   claim a.has_distinct_ids() == b.has_distinct_ids()
-
-  permutation_map(a.steps, b.steps, it => it.id)
-  first = a.ingredients.map(it => it.id)
-  permutation_distinct(first + a.steps.map(it => it.id), first + b.steps.map(it => it.id), id => id)
 }
 
 pub fn Recipe.repeated_ids(self) -> List<Id> {

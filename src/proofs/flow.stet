@@ -51,12 +51,7 @@ spec fn times_served(steps: [Step], source: Id) -> Int {
 proof fn taken_by_both(a: [Take], b: [Take], done: [Step], id: Id) {
   claim taken_by(a + b, done, id) == taken_by(a, done, id) + taken_by(b, done, id)
 
-  if b.size > 0 {
-    taken_by_both(a, b[..b.size - 1], done, id)
-    prove (a + b)[..a.size + b.size - 1] == a + b[..b.size - 1]
-  } else {
-    prove a + b == a
-  }
+  if b.size > 0 { taken_by_both(a, b[..b.size - 1], done, id) }
 }
 
 proof fn taken_at_first(takes: [Take], id: Id) {
@@ -74,18 +69,7 @@ proof fn taken_after(takes: [Take], done: [Step], step: Step, id: Id) {
   if takes.last() is some(last) {
     earlier = takes[..takes.size - 1]
     taken_after(earlier, done, step, id)
-    one_more_step(done, step, id, last.from)
-    prove asked(takes, step.id)
-      == asked(earlier, step.id) + if last.from == step.id { grains.of(last.portion) } else { 0 }
   }
-}
-
-proof fn one_more_step(done: [Step], step: Step, id: Id, source: Id) {
-  claim grains_in(done + [step], id, source)
-    == grains.whole() * grains_in(done, id, source)
-      + if source == step.id { taken_by(step.takes, done, id) } else { 0 }
-
-  prove (done + [step])[..done.size] == done
 }
 
 proof fn served_after(steps: [Step], done: [Step], step: Step, id: Id) {
@@ -96,9 +80,6 @@ proof fn served_after(steps: [Step], done: [Step], step: Step, id: Id) {
   if steps.last() is some(last) {
     earlier = steps[..steps.size - 1]
     served_after(earlier, done, step, id)
-    one_more_step(done, step, id, last.id)
-    prove times_served(steps, step.id)
-      == times_served(earlier, step.id) + if last.served and last.id == step.id { 1 } else { 0 }
   }
 }
 
@@ -108,11 +89,7 @@ proof fn asked_in_portions(steps: [Step], source: Id) {
       .flat_map(step => step.takes.filter(it => it.from == source).map(it => it.portion))
       .sum(it => grains.of(it))
 
-  if steps.last() is some(last) {
-    asked_in_portions(steps[..steps.size - 1], source)
-    prove asked(last.takes, source)
-      == last.takes.filter(it => it.from == source).map(it => it.portion).sum(it => grains.of(it))
-  }
+  if steps.size > 0 { asked_in_portions(steps[..steps.size - 1], source) }
 }
 
 proof fn served_once(steps: [Step], source: Id) {
@@ -130,17 +107,12 @@ proof fn all_goes_on(of: Recipe, source: Id) {
   claim asked(takes_of(of.steps), source) + grains.whole() * times_served(of.steps, source)
     == grains.whole()
 
-  ids_are_apart(of)
   served_once(of.steps, source)
   asked_in_portions(of.steps, source)
   portions = portions_of(of, source)
   grains.add_up(portions)
-  prove asked(takes_of(of.steps), source) == portions.sum(it => grains.of(it))
-  if of.steps.any(it => it.served and it.id == source) {
-    prove portions.is_empty()
-  } else {
+  if not of.steps.any(it => it.served and it.id == source) {
     prove share.sum_top(portions) == share.sum_bottom(portions)
-    prove portions.sum(it => grains.of(it)) == grains.whole()
   }
 }
 
@@ -150,13 +122,7 @@ proof fn only_taken_later(of: Recipe, at: Int) {
   claim asked(takes_of(of.steps[at + 1..]), of.steps[at].id)
     == asked(takes_of(of.steps), of.steps[at].id)
 
-  ids_are_apart(of)
-  prove every i in 0..=at {
-    every taken in of.steps[i].takes { taken.from != of.steps[at].id }
-  }
-
   prove every taken in takes_of(of.steps[..at + 1]) { taken.from != of.steps[at].id }
-  prove asked(takes_of(of.steps[..at + 1]), of.steps[at].id) == 0
   prove takes_of(of.steps) == takes_of(of.steps[..at + 1]) + takes_of(of.steps[at + 1..])
 }
 
@@ -171,21 +137,19 @@ proof fn nothing_is_lost(of: Recipe, id: Id, at: Int) {
   if at == 0 {
     all_goes_on(of, id)
     taken_at_first(takes_of(of.steps), id)
-    prove of.steps[..at] == [] and of.steps[at..] == of.steps
     prove served_grains(of.steps, it => grains_in(of.steps[..at], id, it))
       == times_served(of.steps, id)
   } else {
     (done, step, rest) = (of.steps[..at - 1], of.steps[at - 1], takes_of(of.steps[at..]))
     nothing_is_lost(of, id, at - 1)
-    prove of.steps[..at] == done + [step]
     prove takes_of(of.steps[at - 1..]) == step.takes + rest
     taken_by_both(step.takes, rest, done, id)
     taken_after(rest, done, step, id)
     served_after(of.steps, done, step, id)
+
+    // All that this step took is served, or is taken by the steps after it.
     all_goes_on(of, step.id)
     only_taken_later(of, at - 1)
-    prove served_grains(of.steps, it => grains_in(of.steps[..at], id, it))
-      == served_grains(of.steps, it => grains_in(done + [step], id, it))
     passes_on(
       grains.whole(),
       taken_by(step.takes, done, id),
@@ -254,9 +218,6 @@ proof fn all_is_served(of: Recipe, id: Id, held: Map<Id, Share>) {
   served = served_grains(steps, it => grains_in(steps, id, it))
   nothing_is_lost(of, id, steps.size)
   prove steps[..steps.size] == steps and takes_of(steps[steps.size..]).is_empty()
-  prove served_grains(steps, it => grains_in(steps[..steps.size], id, it)) == served
   grains.cancel(served, per, grains.whole())
   served_adds_up(steps, held, it => grains_in(steps, id, it), per)
-  (top, bottom) = total(served_from(steps, held))
-  grains.cancel(top, bottom, per)
 }

@@ -37,7 +37,7 @@ proof fn whole_has_factor(factor: Int) {
   claim whole() == product(1000, factor) * factor
 
   has_factor(1000, factor)
-  prove whole() == product(1000, 0) by { unfold whole() 1 }
+  prove whole() == product(1000, 0)
 }
 
 // The grains in a portion.
@@ -57,16 +57,6 @@ pub proof fn add_up(portions: [Portion]) {
   if portions.last() is some(last) {
     earlier = portions[..portions.size - 1]
     add_up(earlier)
-    prove portions.sum(it => of(it)) == earlier.sum(it => of(it)) + of(last)
-    sums(
-      sum_top(earlier),
-      sum_bottom(earlier),
-      earlier.sum(it => of(it)),
-      last.top,
-      last.bottom,
-      of(last),
-      whole(),
-    )
   }
 }
 
@@ -98,17 +88,12 @@ pub proof fn sum_of(a: Share, b: Share, found: Share, m: Int, n: Int, per: Int) 
   require found.top.value() == a.top.value() * b.bottom.value() + b.top.value() * a.bottom.value()
   require found.bottom.value() == a.bottom.value() * b.bottom.value()
   claim measures(found, m + n, per)
-
-  sums(a.top.value(), a.bottom.value(), m, b.top.value(), b.bottom.value(), n, per)
 }
 
 pub proof fn same_share(a: Share, found: Share, count: Int, per: Int) {
   require measures(a, count, per), found.bottom.value() > 0
   require found.top.value() * a.bottom.value() == a.top.value() * found.bottom.value()
   claim measures(found, count, per)
-
-  prove (found.top.value() * per) * a.bottom.value()
-    == (count * found.bottom.value()) * a.bottom.value()
 }
 
 pub proof fn cancel(a: Int, b: Int, factor: Int) {

@@ -9,8 +9,6 @@ proof fn one_more(done: [Step], next: Step, written: [Step]) {
   claim if keeps_order(done, written) and is_next(next, written, done) {
     keeps_order(done + [next], written)
   }
-
-  prove every at in 0..=done.size { (done + [next])[..at] == done[..at] }
 }
 
 // If the steps can be cooked in some order, then the first of those that's waiting can start.
@@ -21,8 +19,6 @@ proof fn nothing_is_stuck(order: [Step], written: [Step], done: [Step], waiting:
   claim waiting.is_empty()
 
   if order.find_where(step => waiting.has(step)) is some(first) {
-    prove every step in order[..first] { done.has(step) }
-    prove can_start(order[first], written, order[..first])
     prove can_start(order[first], written, done)
   }
 }
@@ -44,8 +40,4 @@ proof fn in_order_if_cookable(written: Recipe, steps: List<Step>) {
   claim if is_cookable(steps, written.steps) and has_all_it_takes(written) {
     is_in_order(Recipe { ..written, steps })
   }
-
-  ids_are_apart(written)
-  prove every step in steps { written.steps.has(step) }
-  prove every step in written.steps { steps.has(step) }
 }
