@@ -90,6 +90,45 @@ test "an edit that's sent twice changes nothing the second time" (
   }
 }
 
+// The sample, and then a side dish that doesn't have to wait for anything.
+fn with_eba() -> Recipe { with_dish(egusi(), "eba", 3) }
+
+fn with_dish(start: Recipe, id: Str, at: Int) -> Recipe {
+  var result = copy start
+  result.ingredients.push(ingredient("raw-{id}", "1"))
+  result.steps.insert(at, step(id, "raw-{id}", served: true))
+  result
+}
+
+fn in_order(start: Recipe, ids: Str) -> Recipe {
+  steps = ids.words().map<Step>(id => {
+    start.steps.first_where(it => it.id == id) else panic("there's no such step")
+  })
+
+  Recipe { ..start, steps }
+}
+
+test "a move that can't be cooked doesn't carry off a step that another cook added" {
+  (base, main) = (egusi(), with_eba())
+  edited = in_order(base, "paste soup stock")
+  expect into_main(Versions { base, main, edited }).recipe == main
+}
+
+test "a clash over the title doesn't make one over the order, or undo the main recipe's" {
+  base = with_eba()
+  main = Recipe { ..in_order(base, "eba stock paste soup"), title: "Monday's" }
+  edited = Recipe { ..in_order(base, "paste stock soup eba"), title: "Friday's" }
+  unmerged = failure_of(Versions { base, main, edited }) else panic("the titles clash")
+  expect unmerged.problems.map(it => it.message)
+    == ["The edit and the main recipe have changed the title in different ways."]
+  expect unmerged.combined == Recipe { ..main, title: "Friday's" }
+}
+
+fn failure_of(recipes: Versions<Recipe>) -> Unmerged? {
+  _ = into_main(recipes) catch e { return e }
+  none
+}
+
 // The rest compares `combine` with a model, in which a recipe is a flat set of facts. There are few
 // ids and values, so that the two sides often touch the same thing.
 type Few = Int where 1 <= it <= 3
