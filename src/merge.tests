@@ -118,15 +118,56 @@ test "a clash over the title doesn't make one over the order, or undo the main r
   base = with_eba()
   main = Recipe { ..in_order(base, "eba stock paste soup"), title: "Monday's" }
   edited = Recipe { ..in_order(base, "paste stock soup eba"), title: "Friday's" }
-  unmerged = failure_of(Versions { base, main, edited }) else panic("the titles clash")
-  expect unmerged.problems.map(it => it.message)
+  (combined, problems) = outcome(Versions { base, main, edited })
+  expect problems.map(it => it.message)
     == ["The edit and the main recipe have changed the title in different ways."]
-  expect unmerged.combined == Recipe { ..main, title: "Friday's" }
+  expect combined == Recipe { ..main, title: "Friday's" }
 }
 
-fn failure_of(recipes: Versions<Recipe>) -> Unmerged? {
-  _ = into_main(recipes) catch e { return e }
-  none
+type SmallCount = Int where 1 <= it <= 8
+
+// The recipe with one of its steps moved, in each way that there is.
+fn with_a_step_moved(start: Recipe) -> List<Recipe> {
+  var found = List<Recipe>()
+  for from in 0..start.steps.size {
+    for to in 0..start.steps.size {
+      var steps = copy start.steps
+      moved = steps.remove(from)
+      steps.insert(to, moved)
+      found.push(Recipe { ..start, steps })
+    }
+  }
+
+  found
+}
+
+test "however an edit's steps are written, it does what it would in their workable order" (
+  seed: u64,
+  size: SmallCount,
+  pick: u16,
+  titles_clash: Bool,
+) {
+  base = Workable.of(tangle(seed, size)).recipe
+  mains = with_a_step_moved(with_dish(base, "eba", size))
+  var main = copy Workable.of(mains[Int(pick) % mains.size]).recipe
+  if titles_clash { main.title = "Monday's" }
+
+  for written in with_a_step_moved(Recipe { ..base, title: "Friday's" }) {
+    saved = Workable.of(written).recipe
+    (found, problems) = outcome(Versions { base, main, edited: written })
+    (expected, allowed) = outcome(Versions { base, main, edited: saved })
+    expect problems.all(it => allowed.has(it))
+    if problems == allowed { expect found == expected }
+
+    // A cook who has only changed the title has no say in anything else.
+    if saved.steps == base.steps { expect found == Recipe { ..main, title: "Friday's" } }
+  }
+}
+
+// Returns the next main recipe, or else the variation's combination and its problems.
+fn outcome(recipes: Versions<Recipe>) -> (Recipe, List<Problem>) {
+  next = into_main(recipes) catch e { return (e.combined, e.problems) }
+  (next.recipe, [])
 }
 
 // The rest compares `combine` with a model, in which a recipe is a flat set of facts. There are few
