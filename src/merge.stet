@@ -31,21 +31,23 @@ pub fn into_main(recipes: Versions<Recipe>) -> Workable {
   next
 }
 
-// The main recipe's steps were sorted when it was saved, so the very change that it already has can
-// look like another order. An edit only clashes if it still does once it's been sorted too.
+// The main recipe's steps were sorted when it was saved, so the edit's are too, or a move that
+// can't be cooked would count as a new order. But a step that's put off may make a new order that
+// the cook never wrote, so theirs is used if that avoids a clash.
 fn combine_in_either_order(recipes: Versions<Recipe>) -> Combination {
   claim if result.clashes.is_empty() and recipes.edited.has_distinct_ids() {
     is_merged(recipes, result.recipe)
   }
 
   as_written = combine(recipes)
-  if as_written.clashes.is_empty() { return as_written }
-
   edited = Recipe { ..recipes.edited, steps: order.sorted(recipes.edited.steps) }
+
+  // Sorting would only send a circle's steps to the end.
+  if order.problems(edited).any(it => it.kind is :circular) { return as_written }
 
   proof same_in_any_order(edited.steps, recipes.edited.steps)
   as_sorted = combine(Versions { ..recipes, edited })
-  if as_sorted.clashes.is_empty() { as_sorted } else { as_written }
+  if as_written.clashes.size < as_sorted.clashes.size { as_written } else { as_sorted }
 }
 
 fn combine(recipes: Versions<Recipe>) -> Combination {

@@ -124,6 +124,23 @@ test "a clash over the title doesn't make one over the order, or undo the main r
   expect combined == Recipe { ..main, title: "Friday's" }
 }
 
+test "putting off a step for a new one doesn't clash with the main recipe's new order" {
+  base = with_dish(with_eba(), "dodo", 0)
+  var edited = copy base
+  edited.ingredients.push(ingredient("fish", "1"))
+  edited.steps[3].takes += takes("fried")
+  edited.steps.push(step("fried", "fish"))
+  merged = into_main(Versions { base, main: in_order(base, "stock dodo paste soup eba"), edited })
+  expect merged.recipe == in_order(edited, "stock dodo paste eba fried soup")
+}
+
+test "an edit with a circle of steps is set aside in its cook's order" {
+  base = with_eba()
+  var edited = copy base
+  edited.steps[0].takes += takes("paste")
+  expect outcome(Versions { base, main: base, edited }).0 == edited
+}
+
 type SmallCount = Int where 1 <= it <= 8
 
 // The recipe with one of its steps moved, in each way that there is.
