@@ -141,6 +141,14 @@ test "an edit with a circle of steps is set aside in its cook's order" {
   expect outcome(Versions { base, main: base, edited }).0 == edited
 }
 
+test "a step that's added last stays last, though the one before it is moved to the front" {
+  base = with_eba()
+  (moved, longer) = (in_order(base, "eba stock paste soup"), with_dish(base, "dodo", 4))
+  (main, edited) = each((moved, longer), (longer, moved))
+  expect into_main(Versions { base, main, edited }).recipe.steps.map(it => it.id)
+    == ["eba", "stock", "paste", "soup", "dodo"]
+}
+
 type SmallCount = Int where 1 <= it <= 8
 
 // The recipe with one of its steps moved, in each way that there is.
