@@ -328,11 +328,33 @@ fn check_order(side: [Text], base: [Text], other: [Text], combined: [Text]) {
   (wanted, found) = (side.filter(id => combined.has(id)), combined.filter(id => side.has(id)))
   if rearranges(side, base, other) or not rearranges(other, base, side) { expect found == wanted }
 
-  // Even in the other side's order, what this side added still follows what it did.
+  // What this side added comes after just the things that it did, or else next to the last of them.
   for at, id in wanted {
     if not base.has(id) and not other.has(id) {
-      expect found[..found.find(id) else panic("it's in both")].last() == wanted[..at].last()
+      earlier = found[..found.find(id) else panic("it's in both")]
+      expect earlier.sorted() == wanted[..at].sorted() or earlier.last() == wanted[..at].last()
     }
+  }
+}
+
+// A side wants each pair as it has it, unless it left that pair alone and the other turned it
+// round.
+fn wishes(side: [Text], base: [Text], other: [Text]) -> List<(Text, Text)> {
+  pairs(side).filter(((a, b)) => not (pairs(base).has((a, b)) and pairs(other).has((b, a))))
+}
+
+// Whether these ids have an order with all of these pairs.
+fn can_grant(wanted: [(Text, Text)], ids: [Text]) -> Bool {
+  first =
+    ids.first_where(id => not ids.any(other => wanted.has((other, id)))) else return ids.is_empty()
+  can_grant(wanted, ids.filter(id => id != first))
+}
+
+// If any order would please both cooks, then the combination's does.
+fn check_both_orders(base: [Text], main: [Text], edited: [Text], combined: [Text]) {
+  wanted = wishes(main, base, edited) + wishes(edited, base, main)
+  if can_grant(wanted, combined) {
+    expect not pairs(combined).any(((a, b)) => wanted.has((b, a)))
   }
 }
 
@@ -375,6 +397,7 @@ fn check_against_model(recipes: Versions<Recipe>) {
     (was, theirs, mine) = (ids_in(lists.0, name), ids_in(lists.1, name), ids_in(lists.2, name))
     check_order(theirs, was, mine, ids)
     check_order(mine, was, theirs, ids)
+    check_both_orders(was, theirs, mine, ids)
   }
 }
 
