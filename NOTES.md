@@ -21,6 +21,7 @@ SPEC.md doesn't settle these. Each has the answer that the program gives today.
 ## Other rules
 - Edits are matched by id and merged field by field. An amount and its unit count as one field, and so does the order of a list.
 - Two cooks who make the same change don't clash. Removing something that the other changed does, and so does adding different things under one id, or the same thing in different places.
+- If one cook adds something to a list that the other has rearranged, it keeps its place between what came before it and what came after. If the new order has no such place, it follows the thing that was just before it.
 - An edit's steps are put in a workable order before it's merged, so a move that can't be cooked changes nothing. They're merged as written if that avoids a clash, or if some of them form a circle.
 - Only the combination has to balance. An edit that's unbalanced by itself is merged if the main recipe has since made up for it, as when it drops a portion of an ingredient that's been removed. Otherwise it becomes a variation.
 - A new recipe that doesn't balance has no main recipe to vary, so it's refused.

@@ -233,7 +233,8 @@ fn describe(what: Str, step: Str?) -> Text {
 }
 
 // Returns every key of either side, in the order of the side that rearranged them. What only the
-// other side has goes after the key that it follows there.
+// other side has goes after all that it follows there, and before the rest. If the new order has no
+// such place, it goes after the last key that it follows there.
 fn combine_orders(
   keys: Versions<List<Id>>,
   what: Str,
@@ -247,15 +248,22 @@ fn combine_orders(
   orders = keys.map(list => list.filter(key => compared.has(key)))
   follows_main = settle(orders, what, step, edit clashes) == orders.main
   (leader, other) = if follows_main { (keys.main, keys.edited) } else { (keys.edited, keys.main) }
-  var combined = copy leader, next = 0
+  var combined = copy leader, to_come = Set.of(other)
+
+  // These are the places after the latest of the other side's keys, and after all of them so far.
+  var next = 0, past = 0
   for done, key in other {
     invariant every earlier in leader + other[..done] { combined.has(earlier) }
 
+    _ = to_come.swap_remove(key)
     if combined.find(key) is some(at) {
       next = at + 1
+      past = max(past, next)
     } else {
+      if not combined[..past].any(it => to_come.has(it)) { next = past }
       combined.insert(next, key)
       next += 1
+      past += 1
     }
   }
 
