@@ -1,4 +1,5 @@
 import ./exact { Ratio, ratio, total }
+import ./recipe { Ingredient, Recipe, Step }
 import ./samples { egusi, number, StepCount, tangle }
 
 test "steps are printed in a workable order, with each portion measured for the pot" {
@@ -97,4 +98,17 @@ test "on any page, later steps take all of a result, and name the step that made
 
     expect total(portions).equals(ratio(if step.served { "0" } else { "1" }))
   }
+}
+
+// A page with one ingredient, which its one step takes whole.
+fn page_with(amount: Str, unit: Str, name: Str) -> Text {
+  only = Ingredient { id: "it", name, amount: number(amount), unit }
+  steps: List<Step> = [samples.step("soup", "it", served: true)]
+  print(Workable.of(Recipe { title: "Soup", ingredients: [only], steps }), fraction.one)
+}
+
+test "an amount is kept apart from a name or a unit that begins with a number" {
+  expect listed(page_with("2", "", "1/2-inch slices of ginger"))[0]
+    == "2 × 1/2-inch slices of ginger"
+  expect listed(page_with("2", "400 g tins", "tomatoes"))[1] == "2 × 400 g tins tomatoes"
 }
