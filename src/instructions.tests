@@ -1,3 +1,4 @@
+import unicode
 import ./exact { Ratio, ratio, total }
 import ./recipe { Ingredient, Recipe, Step }
 import ./samples { egusi, number, StepCount, tangle }
@@ -111,4 +112,38 @@ test "an amount is kept apart from a name or a unit that begins with a number" {
   expect listed(page_with("2", "", "1/2-inch slices of ginger"))[0]
     == "2 × 1/2-inch slices of ginger"
   expect listed(page_with("2", "400 g tins", "tomatoes"))[1] == "2 × 400 g tins tomatoes"
+}
+
+type Piece = digit | fraction | glyph | decimal | slash | space | wide_space | letter
+type Pieces = List<Piece> where it.size <= 4
+
+table spelling(piece: Piece) -> Str {
+  :digit      => "4"
+  :fraction   => "1/2"
+  :glyph      => "½"
+  :decimal    => ".5"
+  :slash      => "/"
+  :space      => " "
+  :wide_space => "\u{a0}"
+  :letter     => "ẹ"
+}
+
+test "whatever a thing is called, the number that a cook reads on its line is its amount" (
+  unit: Pieces,
+  name: Pieces,
+  is_whole: Bool,
+) {
+  amount = if is_whole { "2" } else { "2 1/3" }
+  page = page_with(
+    amount,
+    unit.map(it => spelling(it)).join(""),
+    "{name.map(it => spelling(it)).join("")}rodo",
+  )
+
+  expect listed(page).size == 2
+  for line in listed(page) {
+    chars = line.char_list()
+    end = chars.find_where(it => not "0123456789/.½ \u{a0}".contains("{it}")) else chars.size
+    expect unicode.trim(chars[..end].map(it => "{it}").join("")) == amount
+  }
 }
