@@ -31,6 +31,7 @@ SPEC.md doesn't settle these. Each has the answer that the program gives today.
 - Accepting a variation merges it with whatever has changed since. If that fails, it stays open. A decided variation can still be read.
 - Steps keep the cook's order, except that each waits until what it takes has been made. Every step takes something.
 - Only ingredients' amounts are scaled. A step's text isn't, units aren't converted, and nothing is rounded, so a third of 500 g prints as 166 2/3 g.
+- If what follows a printed amount doesn't begin with a letter, a sign keeps them apart, as in "2 × 400 g tins".
 - A recipe has at most 100 ingredients, 100 steps and 1000 portions. A name has at most 200 bytes, a step's text 2000 and a unit 40, each on one line. An id is up to 40 lower-case letters, digits, hyphens or underscores.
 - In lowest terms, a pot or a portion is a fraction of numbers up to 1000, and a single pot's amount is one of numbers up to a billion. Every amount is above zero.
 - Nothing is ever deleted, and cooks are trusted, so they have no quota.

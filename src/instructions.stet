@@ -1,4 +1,5 @@
 // Prints a recipe to cook from.
+import unicode
 import ./card { Card, Measured }
 import ./fraction { Pot }
 import ./recipe { Take }
@@ -36,6 +37,10 @@ fn describe(taken: Take, scaled: Card) -> Text {
 }
 
 fn measure(amount: Share, ingredient: Measured) -> Text {
-  if ingredient.unit.is_empty() { return "{amount} {ingredient.name}" }
-  "{amount} {ingredient.unit} {ingredient.name}"
+  Measured { name, unit, .. } = ingredient
+  thing: Text = if unit.is_empty() { name } else { "{unit} {name}" }
+
+  // Without the sign, 2 of "1/2-inch slices" would read as two and a half.
+  is_word = unicode.trim(thing).char_list().first() is some(char) and unicode.is_letter(char)
+  if is_word { "{amount} {thing}" } else { "{amount} × {thing}" }
 }
