@@ -303,6 +303,19 @@ test "the keeper mends and accepts a variation, and what was merged meanwhile st
   })
 }
 
+test "a refusal names the field as it is in the request" with scenarios {
+  with_server(() => {
+    ada = sign_up("ada")
+    path = add_egusi(ada)
+    huge = send_edit(ada, path, "1", it => it.ingredients[0].amount = number("2000000000"))
+    expect huge.text_at("field") == "recipe.ingredients[0].amount"
+
+    variation = add_variation(ada, path)
+    stale = mended(ada, variation).replace(`"base":2`, `"base":9`)
+    expect ada.post("{variation}/accept", stale).text_at("field") == "mended.base"
+  })
+}
+
 test "accepting a clash takes its cook's side, but doesn't undo a later change" with scenarios {
   with_server(() => {
     ada = sign_up("ada")
