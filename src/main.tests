@@ -316,6 +316,50 @@ test "a refusal names the field as it is in the request" with scenarios {
   })
 }
 
+// Returns the JSON at a path such as "recipe.steps[0].id".
+fn value_at(body: Str, field: Str) -> Text {
+  doc = json.parse(body)
+  dotted = field.replace("[", ".").replace("]", "")
+  var node = doc.root()
+  for part in dotted.split('.') {
+    node = if part.to_int() is some(at) { node.item(at) } else { node.at(part) }
+  }
+
+  node.json()
+}
+
+test "on each route that takes a card, a refusal's field leads to the bad value" with scenarios {
+  with_server(() => {
+    ada = sign_up("ada")
+    path = add_egusi(ada)
+    variation = add_variation(ada, path)
+    requests: List<(Text, Text)> = [
+      ("/recipes", card(egusi(), pot: "2")),
+      ("{path}/edits", edit_of(ada, path, 2, "2", _ => {})),
+      ("{variation}/accept", mended(ada, variation)),
+    ]
+
+    // Some of these are refused as they're read, and some only once they're scaled or looked up.
+    for (name, good, bad) in [
+      ("base", "2", "9"),
+      ("base", "2", `"two"`),
+      ("pot", `"2"`, "1001"),
+      ("amount", `"6"`, "0"),
+      ("amount", `"6"`, "9000000000"),
+      ("amount", `"3"`, `"1/999999999"`),
+      ("portion", `"1/2"`, "2"),
+      ("from", `"egusi"`, `"Egusi"`),
+    ] {
+      for (route, body) in requests {
+        if (route, name) == ("/recipes", "base") { continue }
+        spoiled = body.replace("\"{name}\":{good}", "\"{name}\":{bad}")
+        refused = ada.post(route, spoiled)
+        expect refused.status() == 400 and value_at(spoiled, refused.text_at("field")) == bad
+      }
+    }
+  })
+}
+
 test "accepting a clash takes its cook's side, but doesn't undo a later change" with scenarios {
   with_server(() => {
     ada = sign_up("ada")
