@@ -34,13 +34,14 @@ pub fn Card.of(recipe: Recipe, pot: Pot) -> Card {
 }
 
 // Scales the card back to the single pot. Fails with 400 if it can't be read as a recipe at all.
-pub fn Card.to_recipe(self) -> Recipe {
+// `prefix` is where it is in the request, such as "recipe.", so that the failure can name a field.
+pub fn Card.to_recipe(self, prefix: Str) -> Recipe {
   claim if succeeds { @shows(result) and result.has_distinct_ids() }
 
   var ingredients = List<Ingredient>()
   for at, measured in @ingredients {
     amount = error.check_field(
-      "ingredients[{at}].amount",
+      "{prefix}ingredients[{at}].amount",
       fraction.for_single_pot(measured.amount, @pot),
       "is too large or too fine for a single pot",
     )

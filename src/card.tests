@@ -8,7 +8,7 @@ test "a card has its pot's amounts, and the same portions" {
 
 test "a card for any pot reads back as the same recipe" {
   sent = json.encode(Card.of(egusi(), number(each("1", "2", "1/3", "1 1/2", "999/1000"))))
-  expect json.decode<Card>(sent).to_recipe() == egusi()
+  expect json.decode<Card>(sent).to_recipe("") == egusi()
 }
 
 test "a card with a bad field can't be read" {
@@ -29,7 +29,7 @@ test "a card with a bad field can't be read" {
 fn refusal(change: fn(edit Recipe)) -> Text? {
   var changed = egusi()
   change(edit changed)
-  _ = Card.of(changed, fraction.one).to_recipe() catch e { return e.code }
+  _ = Card.of(changed, fraction.one).to_recipe("") catch e { return e.code }
   none
 }
 
@@ -50,5 +50,5 @@ test "a recipe has at most 100 ingredients, 100 steps and 1000 portions" {
 test "an amount that can't be kept exactly is refused" {
   var card = Card.of(egusi(), number("1/1000"))
   card.ingredients[0].amount = number("1000001")
-  expect card.to_recipe() fails error.Error { status: 400, .. }
+  expect card.to_recipe("") fails error.Error { status: 400, .. }
 }

@@ -18,9 +18,10 @@ pub fn add_routes(edit router: http.Router<Text>) {
 data NewEdit is Json { base: Int, recipe: Card, name: Name? }
 
 fn submit(caller: SignedIn<Text>, request: Request, id: Str, new: NewEdit) -> Response {
-  (sent, pot) = (Draft { base: new.base, recipe: new.recipe.to_recipe() }, new.recipe.pot)
+  sent = Draft { base: new.base, recipe: new.recipe.to_recipe(prefix: "recipe.") }
+  pot = new.recipe.pot
   database.write(request, caller, (state, tx) => {
-    next = merge.into_main(state.versions(id, sent)) catch Unmerged(unmerged) {
+    next = merge.into_main(state.versions(id, sent, "base")) catch Unmerged(unmerged) {
       (variation, saved) = state.set_aside(edit tx, id, new.name, sent, unmerged)
       return http.json_of(202, VariationView.of(variation, saved, none, pot))
     }

@@ -36,7 +36,7 @@ pub fn RecipeView.of(state: State, id: Str, pot: Pot, revision: Int? = none) -> 
 }
 
 fn create(caller: SignedIn<Text>, request: Request, sent: Card) -> Response {
-  written = sent.to_recipe()
+  written = sent.to_recipe(prefix: "")
   main = Workable.of(written) catch e { return problem.refusal(422, e.problems) }
   database.write(request, caller, (state, tx) => {
     id = tx.new_id()

@@ -58,11 +58,12 @@ pub fn State.main(self, id: Str, revision: Int? = none) -> Workable {
   error.found(@revisions.get((id, revision else @latest(id)))).main
 }
 
-// What has to be merged for this draft to become the main recipe.
-pub fn State.versions(self, id: Str, draft: Draft) -> Versions<Recipe> {
+// What has to be merged for this draft to become the main recipe. If its base isn't a revision, the
+// failure blames the request's `field`.
+pub fn State.versions(self, id: Str, draft: Draft, field: Str) -> Versions<Recipe> {
   if not @recipes.has(id) { fail error.not_found() }
   main = @main(id)
-  base = error.check_field("base", @revisions.get((id, draft.base)), "isn't one of its revisions")
+  base = error.check_field(field, @revisions.get((id, draft.base)), "isn't one of its revisions")
   Versions { base: base.main.recipe, main: main.recipe, edited: draft.recipe }
 }
 

@@ -108,7 +108,7 @@ fn accept(
   sent: Acceptance,
 ) -> Response {
   mended: Draft? = if sent.mended is some(it) {
-    Draft { base: it.base, recipe: it.recipe.to_recipe() }
+    Draft { base: it.base, recipe: it.recipe.to_recipe(prefix: "mended.recipe.") }
   } else {
     none
   }
@@ -116,9 +116,8 @@ fn accept(
   pot = sent.mended?.recipe.pot else fraction.one
   database.write(request, caller, (state, tx) => {
     saved = to_decide(state, tx, id, variation)
-    next = merge.into_main(
-      state.versions(id, mended else saved.combined)
-    ) catch Unmerged(unmerged) {
+    versions = state.versions(id, mended else saved.combined, "mended.base")
+    next = merge.into_main(versions) catch Unmerged(unmerged) {
       return problem.refusal(409, unmerged.problems)
     }
 
