@@ -75,7 +75,7 @@ A *card* is a recipe for one `pot`, as above. Numbers are exact, and are sent as
 **Proved,** for calls that return:
 - If a card is accepted, each amount is divided by its pot exactly, so a double pot's is halved, and nothing else changes. A card that's shown has each amount multiplied exactly.
 - If steps with distinct ids have any workable order, sorting them finds one. It loses, adds and changes no step, and a step is only overtaken while it waits for something that it takes.
-- A merge that succeeds keeps both cooks' changes, and makes up none. That covers the title, each field of every ingredient, step and portion, and whatever was added or removed, but not the order of a list. It needs an edit whose ids are distinct, which is proved of every card that's accepted, and only tested of a variation's combination.
+- A merge that succeeds keeps both cooks' changes, and makes up none. That covers the title, each field of every ingredient, step and portion, and whatever was added or removed, but not the order of a list. It needs an edit in which no two steps share an id, which is proved of every card that's accepted, and only tested of a variation's combination.
 - The shares of an ingredient or a result that are worked out for the served steps add up to exactly the whole. Turning them into a trace's moves, dishes and amounts is only tested.
 
 **Proved of every route, and checked on every write too.** This trusts sign-in and the store.

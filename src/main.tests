@@ -6,7 +6,7 @@ import server/request_search
 import server/scenarios { Reply, TestClient, anonymous, as_user, kill, start }
 import ./card { Card }
 import ./recipe { Recipe }
-import ./samples { egusi, ingredient, number, takes }
+import ./samples { egusi, ingredient, number, step, takes }
 
 fn with_server(scenario: fn()) {
   scenarios.run(main, settings: ["HOUSEHOLD_CODE=pepper-and-crayfish"], scenario)
@@ -372,6 +372,30 @@ test "accepting a clash takes its cook's side, but doesn't undo a later change" 
       == "Tuesday's"
     expect ada.post("{path}/variations/{ids[1]}/accept", `{}`).text_at("problems.0.kind") == "clash"
     expect ada.get(path).text_at("recipe.title") == "Tuesday's"
+  })
+}
+
+test "a variation in which a step and an ingredient share an id is accepted once one has gone"
+    with scenarios {
+  with_server(() => {
+    ada = sign_up("ada")
+    path = add_egusi(ada)
+    var bought = egusi(), ground = egusi()
+    bought.ingredients.push(ingredient("pepper", "1"))
+    bought.steps[2].takes += takes("pepper")
+    ground.ingredients.push(ingredient("rodo", "4"))
+    ground.steps.insert(0, step("pepper", "rodo"))
+    ground.steps[1].takes += takes("pepper")
+
+    expect send_edit(ada, path, "1", it => it = Card.of(bought, it.pot)).status() == 200
+    saved = send_edit(ada, path, "2", it => it = Card.of(ground, it.pot))
+    expect saved.text_at("problems.0.kind") == "repeated_id"
+    accept = "{path}/variations/{saved.text_at("id")}/accept"
+    expect ada.post(accept, `{}`).text_at("problems.0.kind") == "repeated_id"
+
+    undone = edit_of(ada, path, 2, "1", it => it = Card.of(egusi(), it.pot))
+    expect ada.post("{path}/edits", undone).status() == 200
+    expect ada.post(accept, `{}`).json_at("recipe") == card(ground)
   })
 }
 

@@ -18,7 +18,9 @@ pub data Unmerged { combined: Recipe, problems: List<Problem> }
 
 // Returns the next main recipe, or fails with Unmerged.
 pub fn into_main(recipes: Versions<Recipe>) -> Workable {
-  claim if succeeds and recipes.edited.has_distinct_ids() { is_merged(recipes, result.recipe) }
+  claim if succeeds and recipes.edited.steps.all_distinct(it => it.id) {
+    is_merged(recipes, result.recipe)
+  }
 
   Combination { recipe: combined, clashes } = combine_in_either_order(recipes)
   next = Workable.of(combined) catch e {
@@ -35,7 +37,7 @@ pub fn into_main(recipes: Versions<Recipe>) -> Workable {
 // can't be cooked would count as a new order. But a step that's put off may make a new order that
 // the cook never wrote, so theirs is used if that avoids a clash.
 fn combine_in_either_order(recipes: Versions<Recipe>) -> Combination {
-  claim if result.clashes.is_empty() and recipes.edited.has_distinct_ids() {
+  claim if result.clashes.is_empty() and recipes.edited.steps.all_distinct(it => it.id) {
     is_merged(recipes, result.recipe)
   }
 
