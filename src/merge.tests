@@ -385,9 +385,23 @@ fn check_against_model(recipes: Versions<Recipe>) {
 
   // Even a variation's combination has nothing twice, so it can be merged in its turn.
   expect orders(combined.recipe).all((_, ids) => Set.of(ids).size == ids.size)
+
+  // A keeper may accept a clash as it is, so it has all of the edit's changes, and the main
+  // recipe's wherever the edit left things alone.
+  found = facts(combined.recipe)
+  for key in keys + found.keys() {
+    is_edited = if [base, main, edited].all(side => side.has((key.0, "name"))) {
+      differ(base, edited, [key])
+    } else {
+      differ(base, edited, keys.filter(other => other.0 == key.0))
+        or lists.0.get(key.0) != lists.2.get(key.0)
+    }
+
+    expect found.get(key) == if is_edited { edited.get(key) } else { main.get(key) }
+  }
+
   if facts_clash or lists_clash { return }
 
-  found = facts(combined.recipe)
   for key in keys + found.keys() {
     expect found.get(key)
       == if differ(base, edited, [key]) { edited.get(key) } else { main.get(key) }
