@@ -613,7 +613,8 @@ fn set_up_cook(name: Str) -> Customer {
   _ = add_variation(cook, path)
   expect cook.post("{accepted}/accept", mended(cook, accepted)).status() == 200
   expect cook.post("{rejected}/reject", "").status() == 204
-  Customer { people: [cook], leavers: [(spare, spare.new_request("POST", "/logout", ""))] }
+  expect spare.post("/logout", "").status() == 204
+  Customer { people: [cook], refused: [(spare, "/recipes/*")] }
 }
 
 test "no route lets a stranger in" with scenarios {
