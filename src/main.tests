@@ -153,6 +153,19 @@ test "edits at different pot sizes are scaled, and then merged" with scenarios {
   })
 }
 
+test "instructions and traces are of the revision that's asked for, or else the latest"
+    with scenarios {
+  with_server(() => {
+    ada = sign_up("ada")
+    path = add_egusi(ada)
+    _ = send_edit(ada, path, "1", it => it.ingredients[0].amount = number("700"))
+    for (query, grams) in [("pot=2", "1400"), ("pot=2&revision=1", "1000")] {
+      expect ada.get("{path}/instructions?{query}").body.contains("- {grams} g beef\n")
+      expect ada.get("{path}/trace/beef?{query}").text_at("served.0.amount") == grams
+    }
+  })
+}
+
 test "an edit needs a recipe and a revision that exist" with scenarios {
   with_server(() => {
     ada = sign_up("ada")
@@ -411,6 +424,32 @@ test "only a recipe's own keeper rejects its variation, which can still be read"
     expect ada.post("{variation}/accept", mended(ada, variation)).text_at("error") == "decided"
     expect ada.get(path).int_at("revision") == 2
   })
+}
+
+test "the keeper finds each open variation, oldest first, and reads it for any pot" with scenarios {
+  with_server(() => {
+    ada = sign_up("ada")
+    path = add_egusi(ada)
+    sent = edit_of(ada, path, 1, "2", it => it.steps[0].takes = takes("beef"))
+    ids = List.filled_by(53, _ => ada.post("{path}/edits", sent).text_at("id"))
+    for at in [0, 50] {
+      expect ada.post("{path}/variations/{ids[at]}/reject", "").status() == 204
+    }
+
+    first = ada.get("{path}/variations?status=open")
+    rest = ada.get("{path}/variations?status=open&from={first.text_at("next")}")
+    expect listed_ids(first) + listed_ids(rest) == ids[1..50] + ids[51..]
+    expect listed_ids(ada.get("{path}/variations?status=rejected")) == [ids[0], ids[50]]
+
+    shown = ada.get("{path}/variations/{ids[1]}?pot=3")
+    for part in ["sent", "combined"] {
+      expect shown.text_at("{part}.recipe.ingredients.0.amount") == "1500"
+    }
+  })
+}
+
+fn listed_ids(page: Reply) -> List<Text> {
+  List.filled_by(page.int_at("variations.size"), at => page.text_at("variations.{at}.id"))
 }
 
 test "when a variation is accepted and rejected at once, just one of those happens" with scenarios {
