@@ -6,7 +6,7 @@ An HTTP service where a household edits recipes as flows of ingredients through 
     stet build
     HOUSEHOLD_CODE=pepper-and-crayfish tmp/main
 
-Whoever knows the code can join, so choose a long one of your own. The server listens on `HOST` and `PORT` (127.0.0.1:8080), and keeps its data in `DATA` (data/). For phones to reach it, put it behind HTTPS and set `HOSTS` to its name.
+Whoever knows the code can join, so choose a long one of your own. The server listens on `HOST` and `PORT` (127.0.0.1:8080), and keeps its data in `DATA` (data/). For phones to reach it, put it behind an HTTPS proxy that adds `x-forwarded-for`, and set `HOSTS` to its name and `STET_BEHIND_PROXY=https`. Without that setting every caller has the proxy's address, so one stranger's guesses stop everyone from joining.
 
 ## A first soup
 Join, and add a recipe. That makes you its keeper.

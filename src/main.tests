@@ -12,9 +12,9 @@ fn with_server(scenario: fn()) {
   scenarios.run(main, settings: ["HOUSEHOLD_CODE=pepper-and-crayfish"], scenario)
 }
 
-fn join(name: Str, code: Str) -> Reply {
+fn join(name: Str, code: Str, from: TestClient = TestClient {}) -> Reply {
   body = json.object().put("name", name).put("password", "{name} password").put("code", code)
-  anonymous().post("/join", body.finish())
+  from.post("/join", body.finish())
 }
 
 fn sign_up(name: Str) -> TestClient { as_user(name).with_login(join(name, "pepper-and-crayfish")) }
@@ -33,6 +33,22 @@ test "only someone with the household's code can join, and guessing is limited" 
     for code in ["", "pepper", "pepper-and-crayfish "] { expect join("ada", code).status() == 403 }
     for guess in 0..30 { _ = join("eve", "guess {guess}") }
     expect join("eve", "pepper-and-crayfish").status() == 429
+  })
+}
+
+test "behind a proxy, a stranger's guesses don't keep a cook from joining" with scenarios {
+  settings: List<Text> = [
+    "HOUSEHOLD_CODE=pepper-and-crayfish", "HOSTS=soup.example", "STET_BEHIND_PROXY=https",
+  ]
+  scenarios.run(main, settings: settings, () => {
+    phone = anonymous().with_header("x-forwarded-for", "198.51.100.1")
+    stranger = anonymous().with_header("x-forwarded-for", "203.0.113.1")
+    for guess in 0..30 {
+      expect join("eve", "guess {guess}", stranger).status() == 403
+    }
+
+    expect join("eve", "pepper-and-crayfish", stranger).status() == 429
+    expect join("ada", "pepper-and-crayfish", phone).status() == 201
   })
 }
 
