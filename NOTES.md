@@ -6,8 +6,11 @@ SPEC.md doesn't settle these. Each has the answer that the program gives today.
 - **What if two cooks change the same thing in different ways, and the result still balances?** The later edit is saved as a variation, so that neither change is dropped.
 - **Must a step's result be used up, as an ingredient must?** Yes, unless the step is marked `served`, and then nothing may take from it. Stock that's kept for tomorrow goes to a served step of its own.
 - **Can a step make two things, such as meat and stock?** No. Nothing would say how much of each ingredient went into which, so it couldn't be traced. Later steps take portions of the one result.
+- **May a step take the same thing twice, as with half of the oil now and half later?** No, that takes two steps. Such a card, or one with a portion above 1, is refused with 400, and doesn't become a variation.
+- **Should a clash that's only about order need the keeper?** Yes. So an edit that added a step can become a variation if it's sent again, without its idempotency key, after being merged with another cook's new order.
+- **Whose name does an accepted variation have in the history?** The keeper's. Its cook is named only on the variation. The keeper's mended copy can be any recipe, and isn't compared with what the cook sent.
 - **Who is a recipe's keeper?** The cook who added it, for good. Their own edits are merged like anyone's.
-- **Who is in the household?** One server is one household. Whoever knows its code can join, and every cook can read and edit every recipe. Nobody can be removed.
+- **Who is in the household?** One server is one household. Whoever knows its code can join, and every cook can read and edit every recipe. Nobody can be removed, even by changing the code, and a forgotten password can't be reset.
 
 ## Rules that must always hold
 1. In the main recipe, nothing is left unused or used twice: the portions taken from each ingredient, and from each result that isn't served, add up to exactly the whole.

@@ -50,7 +50,7 @@ A *card* is a recipe for one `pot`, as above. Numbers are exact, and are sent as
 | Route | Does |
 |-|-|
 | `POST /join`, `/login`, `/logout` | The first two take `name` and `password`, and return the `token` that the other routes need. Joining also takes `code` |
-| `POST /recipes` | Adds a card, or gives 422 with its `problems` |
+| `POST /recipes` | Adds a card, or gives 422 with its `problems` if it can't be cooked |
 | `GET /recipes` | Lists the recipes |
 | `GET /recipes/:id` | The main recipe's card, `revision` and `keeper` |
 | `GET /recipes/:id/instructions` | Plain text to cook from |
@@ -63,9 +63,10 @@ A *card* is a recipe for one `pot`, as above. Numbers are exact, and are sent as
 | `POST …/:variation/reject` | For the keeper |
 
 - A recipe, its instructions and its traces take `?pot=` and `?revision=`, and a variation takes `?pot=`.
+- A card gets 400, on any route, if it's over the size limit, repeats an id or has a bad value. For a bad value, `field` is its path in the request.
 - A list has 50 items to a page. Pass its `next` as `?from=`.
 - A problem has a `kind`, a `message`, and usually the id that it's `about`. The kinds are `left_over`, `overused`, `missing`, `circular`, `takes_nothing`, `no_steps`, `repeated_id`, `too_large` and `clash`.
-- Send an `idempotency-key` header with a write, so that a retry doesn't add a second recipe or variation.
+- Send an `idempotency-key` header with a write, so that a retry within a day doesn't add a second recipe or variation.
 
 ## What's proved, and what's tested
 **Checked whenever a main recipe is saved or loaded,** by checks that are proved to pass exactly the recipes that keep these rules, and that no code can skip:
@@ -85,8 +86,9 @@ A *card* is a recipe for one `pot`, as above. Numbers are exact, and are sent as
 - Only the keeper decides on a variation, and only once. An accepted one names a revision that exists, and that was the latest once it had been accepted.
 
 **Only tested:**
-- That a merge keeps each cook's order, and finds a clash only where there is one. It's compared with a plain model, on generated edits and on every way to add, remove and rearrange four steps.
+- That a merge keeps both cooks' orders wherever one list can, and finds a clash only where there is one, and that a clashing variation's combination has the main recipe's other changes. It's compared with a plain model, on generated edits and on every way to add, remove and rearrange four steps.
+- That a move which can't be cooked changes nothing, on generated recipes of up to 8 steps.
 - That the routes merge the right revisions and save the result, or else a variation. They're compared with a plain book through generated edits, decisions and crashes, and tried with edits at the same time and disk faults.
 - That good cards are accepted, that each move of a trace is right, and that what the printed steps measure out adds up to the list of ingredients. These run on generated recipes of up to 40 steps.
-- Reading and printing numbers.
+- Reading and printing numbers, and that a printed amount doesn't run into the name after it.
 - That strangers are kept out.
