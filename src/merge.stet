@@ -3,7 +3,7 @@ part merged
 
 import ./order
 import ./problem { Problem }
-import ./recipe { Id, Ingredient, Recipe, Step, Take }
+import ./recipe { Extra, Id, Ingredient, Recipe, Step, Take }
 import ./workable { Workable }
 
 // One thing as it was when the cook began, as the main recipe has it now, and as the cook left it.
@@ -97,12 +97,15 @@ fn settle<T: Equal + Copy>(
 // An item of a list, which is matched with its other versions by its key.
 trait Part: Equal + Copy + Owned {
   const plural: Str
+
+  // Whether the key is the part's own id. If not, a clash over it is about the list's owner.
+  const has_id: Bool
   key(self) -> Id
 
   // Whether each field of `merged` has both sides' changes.
   spec is_merged(base: Self, main: Self, edited: Self, merged: Self) -> Bool
 
-  combine(versions: Versions<Self>, step: Str?, edit clashes: List<Problem>) -> Self
+  combine(versions: Versions<Self>, owner: Str?, edit clashes: List<Problem>) -> Self
     claim clashes.size >= (old clashes).size
     claim if versions.main.key() == versions.base.key() == versions.edited.key() {
       result.key() == versions.base.key()
@@ -113,6 +116,7 @@ trait Part: Equal + Copy + Owned {
 
 Ingredient is Part {
   plural = "the ingredients"
+  has_id = true
   fn key(self) -> Id { @id }
 
   spec fn is_merged(
@@ -132,7 +136,7 @@ Ingredient is Part {
 
   fn combine(
     versions: Versions<Ingredient>,
-    _step: Str?,
+    _owner: Str?,
     edit clashes: List<Problem>,
   ) -> Ingredient {
     id = versions.base.id
@@ -147,6 +151,7 @@ Ingredient is Part {
 
 Step is Part {
   plural = "the steps"
+  has_id = true
   fn key(self) -> Id { @id }
 
   spec fn is_merged(base: Step, main: Step, edited: Step, merged: Step) -> Bool {
@@ -154,9 +159,10 @@ Step is Part {
       and keeps_both(base.makes, main.makes, edited.makes, merged.makes)
       and keeps_both(base.served, main.served, edited.served, merged.served)
       and is_list_merged(base.takes, main.takes, edited.takes, merged.takes)
+      and is_list_merged(base.also_makes, main.also_makes, edited.also_makes, merged.also_makes)
   }
 
-  fn combine(versions: Versions<Step>, _step: Str?, edit clashes: List<Problem>) -> Step {
+  fn combine(versions: Versions<Step>, _owner: Str?, edit clashes: List<Problem>) -> Step {
     id = versions.base.id
     Step {
       id,
@@ -164,27 +170,51 @@ Step is Part {
       takes: combine_lists(versions.map(it => it.takes), id, edit clashes),
       makes: settle(versions.map(it => it.makes), "what {id} makes", id, edit clashes),
       served: settle(versions.map(it => it.served), "whether {id} is served", id, edit clashes),
+      also_makes: combine_lists(versions.map(it => it.also_makes), id, edit clashes),
+    }
+  }
+}
+
+Extra is Part {
+  plural = "the extras"
+  has_id = true
+  fn key(self) -> Id { @id }
+
+  spec fn is_merged(base: Extra, main: Extra, edited: Extra, merged: Extra) -> Bool {
+    keeps_both(base.makes, main.makes, edited.makes, merged.makes)
+      and keeps_both(base.fate, main.fate, edited.fate, merged.fate)
+      and is_list_merged(base.holds, main.holds, edited.holds, merged.holds)
+  }
+
+  fn combine(versions: Versions<Extra>, _owner: Str?, edit clashes: List<Problem>) -> Extra {
+    id = versions.base.id
+    Extra {
+      id,
+      makes: settle(versions.map(it => it.makes), "the name of {id}", id, edit clashes),
+      fate: settle(versions.map(it => it.fate), "the fate of {id}", id, edit clashes),
+      holds: combine_lists(versions.map(it => it.holds), id, edit clashes),
     }
   }
 }
 
 Take is Part {
   plural = "the portions"
+  has_id = false
   fn key(self) -> Id { @from }
 
   spec fn is_merged(base: Take, main: Take, edited: Take, merged: Take) -> Bool {
     keeps_both(base.portion, main.portion, edited.portion, merged.portion)
   }
 
-  fn combine(versions: Versions<Take>, step: Str?, edit clashes: List<Problem>) -> Take {
-    settle(versions, describe(versions.base.from, step), step, edit clashes)
+  fn combine(versions: Versions<Take>, owner: Str?, edit clashes: List<Problem>) -> Take {
+    settle(versions, describe(versions.base.from, owner), owner, edit clashes)
   }
 }
 
-// `step` is the step that the list belongs to, or none for the recipe's own lists.
+// `owner` is the step or extra that the list belongs to, or none for the recipe's own lists.
 fn combine_lists<T: Part>(
   lists: Versions<List<T>>,
-  step: Str?,
+  owner: Str?,
   edit clashes: List<Problem>,
 ) -> List<T> {
   claim clashes.size >= (old clashes).size
@@ -195,7 +225,7 @@ fn combine_lists<T: Part>(
   keys = lists.map(list => list.map(it => it.key()))
   by_key = lists.map(list => index(list))
   var combined = List<T>()
-  all_keys = combine_orders(keys, "the order of {describe(T.plural, step)}", step, edit clashes)
+  all_keys = combine_orders(keys, "the order of {describe(T.plural, owner)}", owner, edit clashes)
   for at, key in all_keys {
     invariant clashes.size >= (old clashes).size
     invariant every id: Id { all_keys[..at].has(id) or with_key(combined, id) is none }
@@ -211,9 +241,10 @@ fn combine_lists<T: Part>(
     }
 
     item = by_key.map<T?>(it => it.get(key))
+    about: Str? = if T.has_id { key } else { owner }
     if item is Versions { base: some(base), main: some(main), edited: some(edited) } {
-      combined.push(T.combine(Versions { base, main, edited }, step, edit clashes))
-    } else if settle(item, describe(key, step), step else key, edit clashes) is some(kept) {
+      combined.push(T.combine(Versions { base, main, edited }, owner, edit clashes))
+    } else if settle(item, describe(key, owner), about, edit clashes) is some(kept) {
       combined.push(kept)  // What's added or removed is settled whole.
     }
   }
@@ -230,8 +261,8 @@ fn index<T: Part>(items: [T]) -> Map<Id, T> {
   found
 }
 
-fn describe(what: Str, step: Str?) -> Text {
-  if step is some(id) { "{what} in {id}" } else { what }
+fn describe(what: Str, owner: Str?) -> Text {
+  if owner is some(id) { "{what} in {id}" } else { what }
 }
 
 // Returns every key of either side, in the order of the side that rearranged them. What only the
@@ -240,7 +271,7 @@ fn describe(what: Str, step: Str?) -> Text {
 fn combine_orders(
   keys: Versions<List<Id>>,
   what: Str,
-  step: Str?,
+  owner: Str?,
   edit clashes: List<Problem>,
 ) -> List<Id> {
   claim clashes.size >= (old clashes).size
@@ -248,7 +279,7 @@ fn combine_orders(
 
   compared = keys_to_compare(keys)
   orders = keys.map(list => list.filter(key => compared.has(key)))
-  follows_main = settle(orders, what, step, edit clashes) == orders.main
+  follows_main = settle(orders, what, owner, edit clashes) == orders.main
   (leader, other) = if follows_main { (keys.main, keys.edited) } else { (keys.edited, keys.main) }
   var combined = copy leader, to_come = Set.of(other)
 

@@ -1,4 +1,7 @@
-import ./samples { egusi, ingredient, number, step, StepCount, takes, tangle }
+import ./recipe { Fate }
+import ./samples {
+  egusi, extra, ingredient, meat_soup, meat_soup_after, number, step, StepCount, takes, tangle,
+}
 
 fn changed(change: fn(edit Recipe)) -> Recipe {
   var result = egusi()
@@ -38,6 +41,60 @@ test "removing what the other side changed is a clash, whichever came first" {
     it => it.steps[0].takes = takes("beef"),
     it => it.steps[0].takes = takes("beef onions"),
   ).clashes_on("onions in stock")
+}
+
+// Both sides change the extras of the step that boils the meat.
+fn both_extras(main: fn(edit List<Extra>), edited: fn(edit List<Extra>)) -> Combination {
+  combine(Versions {
+    base: meat_soup(),
+    main: meat_soup_after(it => main(edit it.steps[0].also_makes)),
+    edited: meat_soup_after(it => edited(edit it.steps[0].also_makes)),
+  })
+}
+
+test "changes to different fields and holds of one extra are all kept" {
+  combined = both_extras(
+    it => it[0] = Extra { ..it[0], makes: "soft beef", holds: takes("beef:4/5 onions:1/4") },
+    it => it[0] = Extra { ..it[0], fate: :served, holds: takes("beef:5/6 water:1/9") },
+  )
+
+  expect combined.clashes.is_empty()
+  expect combined.recipe.steps[0].also_makes[0]
+    == Extra { id: "meat", makes: "soft beef", fate: :served, holds: takes("beef:4/5 water:1/9") }
+}
+
+test "a clash over an extra is about that extra, and one over their order is about the step" {
+  (skin, foam) = (extra("skin", "beef"), extra("foam", "water"))
+  for (combined, what, about) in [
+    (both_extras(it => it[0].makes = "a", it => it[0].makes = "b"), "the name of meat", "meat"),
+    (
+      both_extras(it => it[1].fate = :used, it => it[1].fate = :served),
+      "the fate of bones",
+      "bones",
+    ),
+    (
+      both_extras(it => it[1].holds = takes("beef"), it => it[1].holds = []),
+      "beef in bones",
+      "bones",
+    ),
+    (both_extras(it => it[1].fate = :served, it => _ = it.remove(1)), "bones in boil", "bones"),
+    (
+      both_extras(it => it += [skin, foam], it => it += [foam, skin]),
+      "the order of the extras in boil",
+      "boil",
+    ),
+  ] {
+    expect combined.clashes_on(what) and combined.clashes[0].about == about
+  }
+}
+
+test "a change to an extra clashes with moving it to another step, or removing its step" {
+  renamed = meat_soup_after(it => it.steps[0].also_makes[1].makes = "marrow bones")
+  moved = meat_soup_after(it => it.steps[1].also_makes = it.steps[0].also_makes.split_off(1))
+  (other, what) =
+    each((moved, "bones in boil"), (meat_soup_after(it => _ = it.steps.remove(0)), "boil"))
+  (main, edited) = each((renamed, other), (other, renamed))
+  expect combine(Versions { base: meat_soup(), main, edited }).clashes_on(what)
 }
 
 test "one side's new order is kept, with the other's new step in its place" {
@@ -207,6 +264,15 @@ fn Source.id(self) -> Text {
   }
 }
 
+type ExtraChange =
+  | set_makes(Few)
+  | set_fate(Fate)
+  | set_hold(Source, Few)
+  | drop_hold(Source)
+  | move_hold(Source, Few)
+  | move(Few)
+  | drop
+
 type Change =
   | retitle(Few)
   | rename(Few, Few)
@@ -222,6 +288,7 @@ type Change =
   | move_ingredient(Few, Few)
   | move_step(Few, Few)
   | move_portion(Few, Source, Few)
+  | extra(Few, Few, ExtraChange)
 
 // Changing or moving something that isn't there adds it.
 fn after(start: Recipe, changes: [Change]) -> Recipe {
@@ -247,10 +314,28 @@ fn after(start: Recipe, changes: [Change]) -> Recipe {
       :move_portion(id, from, to) =>
         result.with_step(id, it => move(edit it.takes, Take { from: from.id() }, to))
       :drop_step(id) => result.steps.retain(it => it.id != "s{id}")
+      :extra(id, which, how) => result.with_step(id, it => how.apply(edit it.also_makes, which))
     }
   }
 
   result
+}
+
+fn ExtraChange.apply(self, edit extras: List<Extra>, id: Few) {
+  new = extra("e{id}", "i1")
+  at = place(edit extras, new)
+  match self {
+    :set_makes(n) => extras[at].makes = "{n}"
+    :set_fate(fate) => extras[at].fate = fate
+    :set_hold(from, n) => {
+      held = place(edit extras[at].holds, Take { from: from.id() })
+      extras[at].holds[held].portion = number("1/{n}")
+    }
+    :drop_hold(from) => extras[at].holds.retain(it => it.from != from.id())
+    :move_hold(from, to) => move(edit extras[at].holds, Take { from: from.id() }, to)
+    :move(to) => move(edit extras, new, to)
+    :drop => _ = extras.remove(at)
+  }
 }
 
 // Returns where the item with this one's key is, and adds this one if there's none.
@@ -276,7 +361,8 @@ fn Recipe.with_step(edit self, id: Few, change: fn(edit Step)) {
   change(edit @steps[at])
 }
 
-// Each fact is kept under the id of what it's about, and its own name.
+// Each fact is kept under the path of what it's about, and its own name. A path is an id, or for an
+// extra, its step's id and its own, as in "s1/e2".
 fn facts(of: Recipe) -> Map<(Text, Text), Text> {
   var found = Map<(Text, Text), Text>()
   found[("recipe", "name")] = of.title
@@ -290,18 +376,39 @@ fn facts(of: Recipe) -> Map<(Text, Text), Text> {
     found[(it.id, "text")] = it.text
     found[(it.id, "served")] = "{it.served}"
     for taken in it.takes { found[(it.id, taken.from)] = "{taken.portion}" }
+    for made in it.also_makes {
+      path = "{it.id}/{made.id}"
+      found[(path, "name")] = made.makes
+      found[(path, "fate")] = "{made.fate}"
+      for held in made.holds { found[(path, held.from)] = "{held.portion}" }
+    }
   }
 
   found
 }
 
-// The ids in each of the recipe's lists. A step's portions are under that step's id.
+// The ids in each of the recipe's lists. Portions are under their step's or extra's path.
 fn orders(of: Recipe) -> Map<Text, List<Text>> {
   var found = Map<Text, List<Text>>()
   found["ingredients"] = of.ingredients.map<Text>(it => it.id)
   found["steps"] = of.steps.map<Text>(it => it.id)
-  for it in of.steps { found[it.id] = it.takes.map<Text>(taken => taken.from) }
+  for it in of.steps {
+    found[it.id] = it.takes.map<Text>(taken => taken.from)
+    found["{it.id}/extras"] = it.also_makes.map<Text>(made => made.id)
+    for made in it.also_makes {
+      found["{it.id}/{made.id}"] = made.holds.map<Text>(held => held.from)
+    }
+  }
+
   found
+}
+
+fn is_within(path: Str, outer: Str) -> Bool { path == outer or path.cut('/').0 == outer }
+
+// The outermost thing on this path that some version lacks, which is added or removed as a whole.
+fn added_or_removed(path: Str, sides: [Map<(Text, Text), Text>]) -> Text? {
+  outer_first: List<Text> = [path.cut('/').0, path]
+  outer_first.first_where(it => not sides.all(side => side.has((it, "name"))))
 }
 
 // Says that one id comes somewhere before another.
@@ -360,14 +467,15 @@ fn check_both_orders(base: [Text], main: [Text], edited: [Text], combined: [Text
 
 fn check_against_model(recipes: Versions<Recipe>) {
   (base, main, edited) = (facts(recipes.base), facts(recipes.main), facts(recipes.edited))
-  keys = base.keys() + main.keys() + edited.keys()
+  (sides, keys) = ([base, main, edited], base.keys() + main.keys() + edited.keys())
   lists = (orders(recipes.base), orders(recipes.main), orders(recipes.edited))
 
   // Two sides clash if they give a fact different new values, or if one adds or removes a thing
   // that the other has also touched, and they don't end up agreeing about it.
   facts_clash = keys.any(key => {
-    is_everywhere = [base, main, edited].all(side => side.has((key.0, "name")))
-    compared = keys.filter(other => if is_everywhere { other == key } else { other.0 == key.0 })
+    whole = added_or_removed(key.0, sides)
+    compared =
+      keys.filter(other => if whole is some(it) { is_within(other.0, it) } else { other == key })
     differ(base, main, compared)
       and differ(base, edited, compared)
       and differ(main, edited, compared)
@@ -390,11 +498,13 @@ fn check_against_model(recipes: Versions<Recipe>) {
   // recipe's wherever the edit left things alone.
   found = facts(combined.recipe)
   for key in keys + found.keys() {
-    is_edited = if [base, main, edited].all(side => side.has((key.0, "name"))) {
-      differ(base, edited, [key])
+    is_edited = if added_or_removed(key.0, sides) is some(whole) {
+      differ(base, edited, keys.filter(other => is_within(other.0, whole)))
+        or (lists.0.keys() + lists.2.keys()).any(
+          it => is_within(it, whole) and lists.0.get(it) != lists.2.get(it)
+        )
     } else {
-      differ(base, edited, keys.filter(other => other.0 == key.0))
-        or lists.0.get(key.0) != lists.2.get(key.0)
+      differ(base, edited, [key])
     }
 
     expect found.get(key) == if is_edited { edited.get(key) } else { main.get(key) }
@@ -427,6 +537,23 @@ test "every change of both sides is kept, unless they clash" (
     base: start,
     main: after(start, theirs.first_items(4)),
     edited: after(start, mine.first_items(4)),
+  })
+}
+
+fn after_extras(start: Recipe, changes: [(Few, ExtraChange)]) -> Recipe {
+  after(start, changes.map(((which, how)) => Change.extra(1, which, how)))
+}
+
+test "when both sides change one step's extras, every change is kept, unless they clash" (
+  history: [(Few, ExtraChange)],
+  theirs: [(Few, ExtraChange)],
+  mine: [(Few, ExtraChange)],
+) {
+  start = after_extras(with_steps(["s1"]), history)
+  check_against_model(Versions {
+    base: start,
+    main: after_extras(start, theirs.first_items(4)),
+    edited: after_extras(start, mine.first_items(4)),
   })
 }
 

@@ -13,7 +13,7 @@ pub type Kind =
   | too_large
   | clash
 
-// `about` is the id of an ingredient or a step, or none if it's about the whole recipe.
+// `about` is the id of an ingredient, a step or an extra, or none if it's about the whole recipe.
 pub data Problem { kind: Kind, about: Text? = none, message: Text }
 pub Problem is Json
 

@@ -3,7 +3,8 @@ import json { Json }
 import unicode
 import ./fraction { Amount, Portion }
 
-// Names an ingredient, or a step and what it makes. Cooks choose it, and merges go by it.
+// Names an ingredient, an extra, or a step and its own result. Cooks choose it, and merges go by
+// it.
 pub type Id = Text
   where 1 <= it.size <= 40 and it.bytes.all(byte => byte is 'a'..='z' | '0'..='9' | '-' | '_'),
     "must be 1 to 40 lower-case letters, digits, hyphens or underscores"
@@ -27,8 +28,23 @@ pub data Ingredient { id: Id, name: Name, amount: Amount, unit: Unit }
 
 pub data Take { from: Id, portion: Portion = fraction.one }
 
-// What a `served` step makes leaves the kitchen whole, so it isn't there for other steps.
-pub data Step { id: Id, text: Instruction, takes: List<Take>, makes: Name, served: Bool = false }
+// What's served or discarded leaves the kitchen whole, so it isn't there for other steps.
+pub type Fate = used | served | discarded
+
+// Something that a step makes besides its own result. Each portion that it `holds` is of what the
+// step took of that thing.
+pub data Extra { id: Id, makes: Name, fate: Fate = :used, holds: List<Take> }
+
+// `makes` and `served` are about the step's own result, which is whatever no extra holds.
+pub data Step {
+  id: Id,
+  text: Instruction,
+  takes: List<Take>,
+  makes: Name,
+  served: Bool = false,
+  also_makes: List<Extra> = [],
+}
+
 pub Step is Json
 
 // Amounts are always for the single pot. A Recipe has no JSON, so it comes in and goes out only as

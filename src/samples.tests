@@ -1,7 +1,7 @@
 // A recipe that the tests share, and short ways to write others.
 import random
 import ./fraction { Fraction }
-import ./recipe { Ingredient, Recipe, Step, Take }
+import ./recipe { Extra, Fate, Ingredient, Recipe, Step, Take }
 
 pub fn number(text: Str) -> Fraction { Fraction.read(text) else panic("that isn't a number") }
 
@@ -21,6 +21,10 @@ pub fn step(id: Str, list: Str, served: Bool = false) -> Step {
   Step { id, text: "Make the {id}.", takes: takes(list), makes: id, served }
 }
 
+pub fn extra(id: Str, list: Str, fate: Fate = :used) -> Extra {
+  Extra { id, makes: id, fate, holds: takes(list) }
+}
+
 // The onions and the stock are each split between two steps.
 pub fn egusi() -> Recipe {
   Recipe {
@@ -36,6 +40,41 @@ pub fn egusi() -> Recipe {
       step("soup", "paste stock:1/2", served: true),
     ],
   }
+}
+
+// Its first step makes three things: the stock, the meat and the bones.
+pub fn meat_soup() -> Recipe {
+  Recipe {
+    title: "Egusi with fried beef",
+    ingredients: [
+      ingredient("beef", "600", "g"),
+      ingredient("water", "2", "litres"),
+      ingredient("onions", "2"),
+      ingredient("oil", "200", "ml"),
+      ingredient("egusi", "2", "cups"),
+    ],
+    steps: [
+      Step {
+        id: "boil",
+        text: "Boil.",
+        takes: takes("beef water onions:1/2"),
+        makes: "stock",
+        also_makes: [
+          Extra { ..extra("meat", "beef:5/6 onions:1/4"), makes: "boiled beef" },
+          extra("bones", "beef:1/6", :discarded),
+        ],
+      },
+      Step { ..step("fry", "meat oil:1/2"), makes: "fried beef" },
+      step("paste", "egusi oil:1/2 onions:1/2 boil:1/3"),
+      Step { ..step("soup", "paste boil:2/3 fry", served: true), makes: "egusi soup" },
+    ],
+  }
+}
+
+pub fn meat_soup_after(change: fn(edit Recipe)) -> Recipe {
+  var changed = meat_soup()
+  change(edit changed)
+  changed
 }
 
 pub type StepCount = Int where 1 <= it <= 40
