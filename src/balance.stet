@@ -1,7 +1,7 @@
 // The rule that nothing is left unused or used twice.
 import ./fraction { Portion }
 import ./problem { Problem }
-import ./recipe { Recipe }
+import ./recipe { extras_of, Fate, Recipe }
 import ./share { Share, sum_bottom, sum_top }
 
 pub spec fn is_balanced(recipe: Recipe) -> Bool {
@@ -11,6 +11,13 @@ pub spec fn is_balanced(recipe: Recipe) -> Bool {
         portions_of(recipe, step.id).is_empty()
       } else {
         is_whole(portions_of(recipe, step.id))
+      }
+    }
+    and every extra in extras_of(recipe.steps) {
+      if extra.fate is :used {
+        is_whole(portions_of(recipe, extra.id))
+      } else {
+        portions_of(recipe, extra.id).is_empty()
       }
     }
 }
@@ -36,7 +43,18 @@ pub fn problems(recipe: Recipe) -> List<Problem> {
 
   recipe.ingredients.filter_map(ingredient => not_used_up(recipe, ingredient.id))
     + recipe.steps.filter_map(step => {
-      if step.served { taken_though_served(recipe, step.id) } else { not_used_up(recipe, step.id) }
+      if step.served {
+        taken_though_gone(recipe, step.id, :served)
+      } else {
+        not_used_up(recipe, step.id)
+      }
+    })
+    + recipe.extras().filter_map(extra => {
+      if extra.fate is :used {
+        not_used_up(recipe, extra.id)
+      } else {
+        taken_though_gone(recipe, extra.id, extra.fate)
+      }
     })
 }
 
@@ -59,11 +77,11 @@ fn not_used_up(recipe: Recipe, id: Str) -> Problem? {
   }
 }
 
-fn taken_though_served(recipe: Recipe, id: Str) -> Problem? {
+fn taken_though_gone(recipe: Recipe, id: Str, fate: Fate) -> Problem? {
   claim (result is none) == portions_of(recipe, id).is_empty()
 
   if taken_from(recipe, id).is_empty() { return none }
-  Problem { kind: :overused, about: id, message: "All of {id} is served, but a step takes it too." }
+  Problem { kind: :overused, about: id, message: "All of {id} is {fate}, but a step takes it too." }
 }
 
 fn taken_from(recipe: Recipe, id: Str) -> List<Portion> {

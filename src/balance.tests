@@ -1,4 +1,4 @@
-import ./samples { egusi, ingredient, step, takes }
+import ./samples { egusi, extra, ingredient, step, takes }
 
 fn found_after(change: fn(edit Recipe)) -> List<Text> {
   var changed = egusi()
@@ -22,6 +22,13 @@ test "nothing can be used twice" {
     == ["overused: Some of onions is used twice: its portions add up to 1 1/3."]
   expect found_after(it => it.steps.push(step("leftovers", "soup:1/2", served: true)))
     == ["overused: All of soup is served, but a step takes it too."]
+}
+
+test "taking what's thrown away is explained" {
+  expect found_after(it => {
+    it.steps[0].also_makes = [extra("bones", "beef:1/6", :discarded)]
+    it.steps[2].takes += takes("bones")
+  }) == ["overused: All of bones is discarded, but a step takes it too."]
 }
 
 type Twelfths = Int where 1 <= it <= 12

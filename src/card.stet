@@ -64,13 +64,19 @@ fn check_shape(written: Recipe) {
   error.check(not written.is_too_large(), "{recipe.size_limit}", code: "too_large")
   error.check(
     written.repeated_ids().is_empty(),
-    "Each ingredient and step needs an id of its own.",
+    "Each ingredient, step and extra needs an id of its own.",
     code: "repeated_id",
   )
 
   error.check(
     not written.steps.any(step => step.repeats_a_take()),
     "A step lists each thing that it takes once.",
+    code: "repeated_take",
+  )
+
+  error.check(
+    not written.extras().any(extra => extra.repeats_a_hold()),
+    "An extra lists each thing that it holds once.",
     code: "repeated_take",
   )
 }

@@ -2,13 +2,13 @@
 part proofs/order
 
 import ./problem { Problem }
-import ./recipe { Id, ids_are_apart, Recipe, Step }
+import ./recipe { Id, ids_are_apart, is_made_by, Recipe, Step }
 
 pub spec fn is_in_order(recipe: Recipe) -> Bool {
   every at in 0..recipe.steps.size {
     every taken in recipe.steps[at].takes {
       (any ingredient in recipe.ingredients { ingredient.id == taken.from })
-        or any earlier in 0..at { recipe.steps[earlier].id == taken.from }
+        or any earlier in 0..at { is_made_by(taken.from, recipe.steps[earlier]) }
     }
   }
 }
@@ -16,7 +16,7 @@ pub spec fn is_in_order(recipe: Recipe) -> Bool {
 // Whether all that this step takes from the `written` steps has been made by those that are `done`.
 spec fn can_start(step: Step, written: [Step], done: [Step]) -> Bool {
   every taken in step.takes {
-    done.any(it => it.id == taken.from) or not written.any(it => it.id == taken.from)
+    done.any(it => is_made_by(taken.from, it)) or not written.any(it => is_made_by(taken.from, it))
   }
 }
 
@@ -52,13 +52,14 @@ pub fn sorted(steps: [Step]) -> List<Step> {
   }
 
   spec is_distinct = steps.all_distinct(it => it.id)
-  var done = List<Step>(), waiting = copy steps, unmade = Set.of(steps.map(step => step.id))
+  var done = List<Step>(), waiting = copy steps, unmade = Set.of(steps.flat_map(ids_made_by))
   while waiting.find_where(step => not step.takes.any(it => unmade.has(it.from))) is some(ready) {
     invariant is_permutation(done + waiting, steps)
     invariant every step in steps { done.has(step) or waiting.has(step) }
     invariant every step in waiting { steps.has(step) }
     invariant every id: Id {
-      unmade.has(id) == (steps.any(it => it.id == id) and not done.any(it => it.id == id))
+      unmade.has(id)
+        == (steps.any(it => is_made_by(id, it)) and not done.any(it => is_made_by(id, it)))
     }
 
     invariant if is_distinct {
@@ -76,7 +77,7 @@ pub fn sorted(steps: [Step]) -> List<Step> {
     prove every at in 0..ready { not can_start(waiting[at], steps, done) }
     prove if is_distinct { is_next(waiting[ready], steps, done) }
     proof one_more(done, waiting[ready], steps)
-    _ = unmade.swap_remove(waiting[ready].id)
+    unmade.remove_all(Set.of(ids_made_by(waiting[ready])))
     done.push(waiting.remove(ready))
   }
 
@@ -91,6 +92,8 @@ pub fn sorted(steps: [Step]) -> List<Step> {
 
   done + waiting
 }
+
+fn ids_made_by(step: Step) -> List<Id> { [step.id] + step.also_makes.map(it => it.id) }
 
 // If a recipe's steps have any workable order, then sorting finds one, and keeps to the cook's.
 pub proof fn an_order_is_found(written: Recipe, workable: List<Step>) {
@@ -116,12 +119,12 @@ pub fn problems(recipe: Recipe) -> List<Problem> {
 }
 
 fn not_at_hand(recipe: Recipe, at: Size, id: Id) -> Problem? {
-  if recipe.ingredients.any(it => it.id == id) or recipe.steps[..at].any(it => it.id == id) {
+  if recipe.ingredients.any(it => it.id == id) or recipe.steps[..at].any(it => it.produces(id)) {
     return none
   }
 
   about = recipe.steps[at].id
-  if recipe.steps.any(it => it.id == id) {
+  if recipe.steps.any(it => it.produces(id)) {
     Problem {
       kind: :circular,
       about,

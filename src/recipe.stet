@@ -51,15 +51,35 @@ pub Step is Json
 // a Card, which says what pot it's for.
 pub data Recipe { title: Name, ingredients: List<Ingredient>, steps: List<Step> }
 
-pub const size_limit: Literal = "A recipe has at most 100 ingredients, 100 steps and 1000 portions."
-
-pub fn Recipe.is_too_large(self) -> Bool {
-  @ingredients.size > 100 or @steps.size > 100 or @steps.sum(step => step.takes.size) > 1000
+// Whether `id` is the step's own result or one of its extras.
+pub spec fn is_made_by(id: Id, step: Step) -> Bool {
+  step.id == id or any extra in step.also_makes { extra.id == id }
 }
 
-// No two ingredients or steps share an id, so a portion is only ever taken from one thing.
+pub fn Step.produces(self, id: Str) -> Bool { @id == id or @also_makes.any(it => it.id == id) }
+
+pub spec fn extras_of(steps: [Step]) -> [Extra] { steps.flat_map(step => step.also_makes) }
+
+pub fn Recipe.extras(self) -> List<Extra> {
+  claim result == extras_of(@steps)
+
+  @steps.flat_map(step => step.also_makes)
+}
+
+pub const size_limit: Literal =
+  "A recipe has at most 100 ingredients, 100 steps, 100 extras and 1000 portions."
+
+pub fn Recipe.is_too_large(self) -> Bool {
+  extras = @extras()
+  portions = @steps.sum(step => step.takes.size) + extras.sum(extra => extra.holds.size)
+  @ingredients.size > 100 or @steps.size > 100 or extras.size > 100 or portions > 1000
+}
+
+// No two ingredients, steps or extras share an id, so a portion is only ever taken from one thing.
 pub spec fn Recipe.has_distinct_ids(self) -> Bool {
-  are_distinct(@ingredients.map(it => it.id) + @steps.map(it => it.id))
+  are_distinct(
+    @ingredients.map(it => it.id) + @steps.map(it => it.id) + extras_of(@steps).map(it => it.id)
+  )
 }
 
 spec fn are_distinct(ids: [Id]) -> Bool {
@@ -85,10 +105,12 @@ pub proof fn ids_in_any_order(a: Recipe, b: Recipe) {
 pub fn Recipe.repeated_ids(self) -> List<Id> {
   claim result.is_empty() == @has_distinct_ids()
 
-  repeats(@ingredients.map(it => it.id) + @steps.map(it => it.id))
+  repeats(@ingredients.map(it => it.id) + @steps.map(it => it.id) + @extras().map(it => it.id))
 }
 
 pub fn Step.repeats_a_take(self) -> Bool { not repeats(@takes.map(it => it.from)).is_empty() }
+
+pub fn Extra.repeats_a_hold(self) -> Bool { not repeats(@holds.map(it => it.from)).is_empty() }
 
 fn repeats(ids: [Id]) -> List<Id> {
   claim result.is_empty() == are_distinct(ids)

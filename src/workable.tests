@@ -1,4 +1,4 @@
-import ./samples { egusi, ingredient, step, StepCount, takes, tangle }
+import ./samples { egusi, extra, ingredient, meat_soup_after, step, StepCount, takes, tangle }
 
 // Returns the steps' order, or else the problems.
 fn verdict(written: Recipe) -> Text {
@@ -92,4 +92,47 @@ test "a recipe over the size limit isn't workable" {
       it.steps[0].takes += takes("i{n}")
     }
   ) == "too_large recipe"
+}
+
+fn meat_verdict(change: fn(edit Recipe)) -> Text { verdict(meat_soup_after(change)) }
+
+test "a step that takes an extra waits for the step that makes it" {
+  expect meat_verdict(it => it.steps.swap(0, 1)) == "boil fry paste soup"
+}
+
+test "a step can't take its own extra, or what's made from it" {
+  expect meat_verdict(it => {
+    it.steps[0].takes += takes("meat:1/2")
+    it.steps[1].takes = takes("meat:1/2 oil:1/2")
+  }) == "circular boil"
+
+  expect meat_verdict(it => {
+    it.steps[1].also_makes = [extra("dripping", "oil:1/2")]
+    it.steps[0].takes += takes("dripping")
+  }) == "circular boil"
+}
+
+test "a used extra is used up exactly" {
+  expect meat_verdict(it => it.steps[1].takes = takes("meat:1/2 oil:1/2")) == "left_over meat"
+  expect meat_verdict(it => it.steps[0].also_makes[1].fate = :used) == "left_over bones"
+  expect meat_verdict(it => it.steps[3].takes += takes("meat:1/9")) == "overused meat"
+}
+
+test "nothing is taken from a served or discarded extra" {
+  expect meat_verdict(it => {
+    it.steps[0].also_makes[1].fate = each(:served, :discarded)
+    it.steps[3].takes += takes("bones")
+  }) == "overused bones"
+}
+
+test "a served step's extra can still be used" {
+  expect meat_verdict(it => {
+    it.steps[3].also_makes = [extra("skimmed", "paste:1/9")]
+    it.steps.insert(0, step("stew", "skimmed", served: true))
+  }) == "boil fry paste soup stew"
+}
+
+test "two steps' extras can't share an id" {
+  expect meat_verdict(it => it.steps[1].also_makes = [extra("bones", "meat:1/9", :discarded)])
+    == "repeated_id bones"
 }
