@@ -1,11 +1,13 @@
 // A recipe that can be cooked as it's written. Only these are ever a main recipe.
 import ./balance { is_balanced }
+import ./holds { holds_only_what_it_took }
 import ./order { is_in_order }
 import ./problem { Problem }
-import ./recipe { Recipe }
+import ./recipe { Recipe, Step }
 
 pub type Workable { pub readonly recipe: Recipe }
   claim is_balanced(@recipe)
+  claim every step in @recipe.steps { holds_only_what_it_took(step) }
   claim is_in_order(@recipe)
   claim @recipe.has_distinct_ids()
 
@@ -30,7 +32,10 @@ pub fn Workable.of(written: Recipe) -> Workable {
   }
 
   arranged = Recipe { ..written, steps: order.sorted(written.steps) }
-  problems = shape_problems(arranged) + order.problems(arranged) + balance.problems(arranged)
+  problems = shape_problems(arranged)
+    + order.problems(arranged)
+    + balance.problems(arranged)
+    + holds.problems(arranged)
   if not problems.is_empty() { fail Unworkable { problems } }
   proof recipe.ids_in_any_order(written, arranged)
   proof order.an_order_is_found(written, arranged.steps)
@@ -52,12 +57,19 @@ fn shape_problems(written: Recipe) -> List<Problem> {
     found.push(Problem { kind: :repeated_id, about: id, message: "Two things have the id {id}." })
   }
 
-  for step in written.steps.filter(it => it.takes.is_empty()) {
-    found.push(Problem {
-      kind: :takes_nothing,
-      about: step.id,
-      message: "Step {step.id} takes nothing.",
-    })
+  found + written.steps.flat_map(step => empty_results(step))
+}
+
+fn empty_results(step: Step) -> List<Problem> {
+  var found = List<Problem>()
+  if not holds.leave_something(step) {
+    why = if step.takes.is_empty() { "takes nothing" } else { "has nothing left after its extras" }
+    found.push(Problem { kind: :takes_nothing, about: step.id, message: "Step {step.id} {why}." })
+  }
+
+  for extra in step.also_makes.filter(it => it.holds.is_empty()) {
+    message = "Extra {extra.id} holds nothing."
+    found.push(Problem { kind: :takes_nothing, about: extra.id, message })
   }
 
   found

@@ -136,3 +136,22 @@ test "two steps' extras can't share an id" {
   expect meat_verdict(it => it.steps[1].also_makes = [extra("bones", "meat:1/9", :discarded)])
     == "repeated_id bones"
 }
+
+test "an extra holds something that its step takes, and leaves something for the step" {
+  (bones, expected) = each(
+    ("beef:1/5", "overused beef"),
+    ("beef:1/6 oil", "missing bones"),
+    ("beef:1/6 meat:1/2", "missing bones"),
+    ("", "takes_nothing bones"),
+    ("beef:1/6 water onions:3/4", "takes_nothing boil"),
+    ("beef:1/6 water onions", "takes_nothing boil, overused onions"),
+    ("beef:1/6 water onions:749/1000", "boil fry paste soup"),
+  )
+
+  expect meat_verdict(it => it.steps[0].also_makes[1].holds = takes(bones)) == expected
+}
+
+test "an extra can't separate what an earlier step mixed" {
+  (held, expected) = each(("beef:1/9", "missing taste"), ("meat:1/9", "boil fry paste soup"))
+  expect meat_verdict(it => it.steps[1].also_makes = [extra("taste", held, :served)]) == expected
+}
