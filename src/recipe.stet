@@ -66,6 +66,13 @@ pub fn Recipe.extras(self) -> List<Extra> {
   @steps.flat_map(step => step.also_makes)
 }
 
+// What a cook calls this ingredient, step's result or extra.
+pub fn Recipe.name_of(self, id: Str) -> Name? {
+  if @ingredients.first_where(it => it.id == id) is some(ingredient) { return ingredient.name }
+  step = try @steps.first_where(it => it.produces(id))
+  step.also_makes.first_where(it => it.id == id)?.makes else step.makes
+}
+
 pub const size_limit: Literal =
   "A recipe has at most 100 ingredients, 100 steps, 100 extras and 1000 portions."
 

@@ -110,3 +110,49 @@ fn split(id: Str, edit among: [Step], edit rng: random.Rng) {
     if weight > 0 { among[at].takes += takes("{id}:{weight}/{weights.sum()}") }
   }
 }
+
+// A tangle in which a step has up to two extras, of any fate. Between them they may hold all, some
+// or none of each thing that it takes.
+pub fn tangle_with_extras(seed: u64, size: StepCount) -> Recipe {
+  var rng = random.new(seed), written = tangle(seed, size)
+  written.steps.sort_by_int(it => it.id[1..].to_int() else panic("a tangle's steps are numbered"))
+  for at in 0..size {
+    written.steps[at].also_makes = random_extras(written.steps[at], edit rng)
+    for which in 0..written.steps[at].also_makes.size {
+      if at + 1 < size and rng.below(2) == 0 {
+        id = copy written.steps[at].also_makes[which].id
+        split(id, edit written.steps[at + 1..], edit rng)
+      } else {
+        written.steps[at].also_makes[which].fate = if rng.below(2) == 0 {
+          :served
+        } else {
+          :discarded
+        }
+      }
+    }
+  }
+
+  rng.shuffle(edit written.steps)
+  written
+}
+
+// The step's own result always gets some of the first thing that it takes.
+fn random_extras(of: Step, edit rng: random.Rng) -> List<Extra> {
+  var extras = List.filled_by(rng.below(3), at => Extra {
+    ..extra("{of.id}e{at}", ""),
+    makes: "part {at} of {of.id}",
+  })
+
+  for place, taken in of.takes {
+    own = rng.below(3) + if place == 0 { 1 } else { 0 }
+    weights = List.filled_by(extras.size, _ => rng.below(3))
+    for at, weight in weights {
+      if weight > 0 {
+        extras[at].holds += takes("{taken.from}:{weight}/{own + weights.sum()}")
+      }
+    }
+  }
+
+  for edit made in extras { rng.shuffle(edit made.holds) }
+  extras.filter(it => not it.holds.is_empty())
+}

@@ -47,6 +47,12 @@ pub fn Share.times(self, other: Share) -> Share {
   Share { top: @top.mul(other.top), bottom: @bottom.mul(other.bottom) }
 }
 
+// What's left of the whole once this is taken from it.
+pub fn Share.rest(self) -> Share {
+  top = @bottom.checked_sub(@top) else panic("no more than the whole is taken")
+  Share { top, bottom: @bottom }
+}
+
 // Returns -1, 0 or 1 if this is less than the whole, exactly the whole, or more.
 pub fn Share.compared_to_whole(self) -> Int { @top.compare(@bottom) }
 

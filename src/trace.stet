@@ -1,45 +1,63 @@
-// Follows each portion of an ingredient, or of what a step makes, all the way to the table.
+// Follows each portion of an ingredient, or of what a step makes, until it's served or discarded.
 import json { Json }
 import ./card { Card }
 import ./flow
-import ./fraction { Portion, Pot }
-import ./recipe { Id, Take }
+import ./fraction { Pot }
+import ./links { Link }
+import ./recipe { Id }
 import ./share { Share }
 import ./workable { Workable }
 
-// Step `to` takes this `portion` of `from`, and so gets this `share` of the thing that's traced.
+// This `portion` of `from` reaches `to`, which so gets this `share` of the thing that's traced.
 // Only an ingredient's trace has amounts.
-pub data Move { from: Id, to: Id, portion: Portion, share: Text, amount: Text? }
-pub data Serving { step: Id, dish: Text, share: Text, amount: Text? }
-pub data Trace { id: Id, name: Text, unit: Text?, moves: List<Move>, served: List<Serving> }
+pub data Move { from: Id, to: Id, portion: Text, share: Text, amount: Text? }
+
+// Something that leaves the kitchen. For an extra, `step` is the extra's own id.
+pub data Ending { step: Id, dish: Text, share: Text, amount: Text? }
+
+pub data Trace {
+  id: Id,
+  name: Text,
+  unit: Text?,
+  moves: List<Move>,
+  served: List<Ending>,
+  discarded: List<Ending>,
+}
+
 pub Trace is Json
 
 // Returns none if the recipe has nothing with that id.
 pub fn follow(main: Workable, id: Str, pot: Pot) -> Trace? {
+  name = try main.recipe.name_of(id)
   scaled = Card.of(main.recipe, pot)
   ingredient = scaled.ingredients.first_where(it => it.id == id)
-  (key, name) = if ingredient is some(it) {
-    (it.id, it.name)
-  } else {
-    step = try scaled.steps.first_where(it => it.id == id)
-    (step.id, step.makes)
+  whole = ingredient.map(it => Share.of(it.amount))
+  var found = Trace { id, name, unit: ingredient?.unit, moves: [], served: [], discarded: [] }
+  held = flow.shares_of(main, found.id)
+  for Link { from, to, portion } in links.of(scaled.steps) {
+    moved = (held.get(from) else continue).times(portion)
+    amount = whole.map(it => "{it.times(moved)}")
+    found.moves.push(Move { from, to, portion: "{portion}", share: "{moved}", amount })
   }
 
-  whole = ingredient.map(it => Share.of(it.amount))
-  var found = Trace { id, name, unit: ingredient?.unit, moves: [], served: [] }
-  held = flow.shares_of(main, key)
   for step in scaled.steps {
-    for Take { from, portion } in step.takes {
-      moved = (held.get(from) else continue).times(Share.of(portion))
-      amount = whole.map(it => "{it.times(moved)}")
-      found.moves.push(Move { from, to: step.id, portion, share: "{moved}", amount })
+    if step.served and held.get(step.id) is some(share) {
+      found.served.push(ending(step.id, step.makes, share, whole))
     }
 
-    if step.served and held.get(step.id) is some(share) {
-      amount = whole.map(it => "{it.times(share)}")
-      found.served.push(Serving { step: step.id, dish: step.makes, share: "{share}", amount })
+    for extra in step.also_makes {
+      share = held.get(extra.id) else continue
+      match extra.fate {
+        :used => {}
+        :served => found.served.push(ending(extra.id, extra.makes, share, whole))
+        :discarded => found.discarded.push(ending(extra.id, extra.makes, share, whole))
+      }
     }
   }
 
   found
+}
+
+fn ending(id: Id, dish: Str, share: Share, whole: Share?) -> Ending {
+  Ending { step: id, dish, share: "{share}", amount: whole.map(it => "{it.times(share)}") }
 }

@@ -1,4 +1,6 @@
-import ./samples { egusi, extra, ingredient, meat_soup_after, step, StepCount, takes, tangle }
+import ./samples {
+  egusi, extra, ingredient, meat_soup_after, step, StepCount, takes, tangle, tangle_with_extras,
+}
 
 // Returns the steps' order, or else the problems.
 fn verdict(written: Recipe) -> Text {
@@ -37,7 +39,7 @@ test "any balanced flow is accepted, with each step the cook's first that can st
   seed: u64,
   size: StepCount,
 ) {
-  written = tangle(seed, size)
+  written = each(tangle(seed, size), tangle_with_extras(seed, size))
   var at_hand = written.ingredients.map(it => it.id)
   found = Workable.of(written).recipe
   for next in found.steps {
@@ -46,7 +48,7 @@ test "any balanced flow is accepted, with each step the cook's first that can st
     })
 
     expect next == ready[0]
-    at_hand.push(next.id)
+    at_hand += [next.id] + next.also_makes.map(it => it.id)
   }
 
   // A saved recipe is put in order again when it's loaded, which mustn't change it.
