@@ -2,7 +2,7 @@
 import unicode
 import ./card { Card, Measured }
 import ./fraction { Pot }
-import ./recipe { Take }
+import ./recipe { Fate, Recipe, Take }
 import ./share { Share }
 import ./workable { Workable }
 
@@ -15,25 +15,40 @@ pub fn print(main: Workable, pot: Pot) -> Text {
 
   for at, step in scaled.steps {
     page.add("\nStep {at + 1}\n")
-    for taken in step.takes { page.add("- {describe(taken, scaled)}\n") }
+    for taken in step.takes { page.add("- {describe(taken, main.recipe, scaled)}\n") }
     page.add("{step.text}\n{if step.served { "Serve" } else { "Makes" }}: {step.makes}\n")
+    for extra in step.also_makes {
+      held = extra.holds.map(it => name_portion(it, main.recipe)).join(", ")
+      page.add("{what_to_do(extra.fate)}: {extra.makes} ({held})\n")
+    }
   }
 
   page
 }
 
+table what_to_do(fate: Fate) -> Str {
+  :used      => "Set aside"
+  :served    => "Serve"
+  :discarded => "Throw away"
+}
+
 // An ingredient is measured out, so that the cook has no sums to do. A result has no amount.
-fn describe(taken: Take, scaled: Card) -> Text {
+fn describe(taken: Take, of: Recipe, scaled: Card) -> Text {
   is_all = taken.portion == fraction.one
   if scaled.ingredients.first_where(it => it.id == taken.from) is some(ingredient) {
     measured = measure(Share.of(ingredient.amount).times(Share.of(taken.portion)), ingredient)
     return if is_all { measured } else { "{measured} ({taken.portion} of the total)" }
   }
 
-  at = scaled.steps.find_where(it => it.id == taken.from)
+  at = scaled.steps.find_where(it => it.produces(taken.from))
     else panic("a workable recipe has all that it takes")
-  part = if is_all { "all" } else { "{taken.portion} of" }
-  "{part} the {scaled.steps[at].makes} from step {at + 1}"
+  "{name_portion(taken, of)} from step {at + 1}"
+}
+
+// Returns, for example, "all the stock" or "1/4 of the onions".
+fn name_portion(taken: Take, of: Recipe) -> Text {
+  name = of.name_of(taken.from) else panic("a workable recipe has all that it takes or holds")
+  if taken.portion == fraction.one { "all the {name}" } else { "{taken.portion} of the {name}" }
 }
 
 fn measure(amount: Share, ingredient: Measured) -> Text {

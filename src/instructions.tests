@@ -1,7 +1,9 @@
 import unicode
 import ./exact { Ratio, ratio, total }
 import ./recipe { Ingredient, Recipe, Step }
-import ./samples { egusi, number, StepCount, tangle }
+import ./samples {
+  egusi, extra, meat_soup, meat_soup_after, number, StepCount, takes, tangle, tangle_with_extras,
+}
 
 test "steps are printed in a workable order, with each portion measured for the pot" {
   var written = egusi()
@@ -43,6 +45,41 @@ test "the largest amount is printed exactly in the largest pot" {
   expect print(Workable.of(written), number("1000")).contains("- 666666666666 2/3 onions (2/3")
 }
 
+test "each extra has a line after its step's, which is the same for any pot" {
+  expect print(Workable.of(meat_soup()), number(each("1", "2", "1/3"))).contains("""
+    Boil.
+    Makes: stock
+    Set aside: boiled beef (5/6 of the beef, 1/4 of the onions)
+    Throw away: bones (1/6 of the beef)
+
+    Step 2
+    - all the boiled beef from step 1
+
+    """)
+}
+
+test "an extra can hold all of something" {
+  boneless = meat_soup_after(it => {
+    _ = it.steps[0].also_makes.remove(1)
+    it.steps[0].also_makes[0].holds = takes("beef onions:1/4")
+  })
+
+  expect print(Workable.of(boneless), fraction.one)
+    .contains("Makes: stock\nSet aside: boiled beef (all the beef, 1/4 of the onions)\n\n")
+}
+
+test "what an extra holds goes by its name, whether it's an ingredient, a result or an extra" {
+  written = meat_soup_after(it => {
+    it.ingredients[3].name = "palm oil"
+    it.steps[1].also_makes = [extra("snack", "oil:1/9 meat:1/5", :served)]
+    it.steps[3].also_makes = [extra("broth", "boil:1/4", :served)]
+  })
+
+  page = print(Workable.of(written), fraction.one)
+  expect page.contains("\nServe: snack (1/9 of the palm oil, 1/5 of the boiled beef)\n")
+  expect page.ends_with("\nServe: egusi soup\nServe: broth (1/4 of the stock)\n")
+}
+
 // The lines of a part of the page that begin with a dash.
 fn listed(part: Str) -> List<Text> { part.lines().filter_map<Text>(it => it.strip_prefix("- ")) }
 
@@ -56,7 +93,7 @@ test "on any page, what the steps measure out adds up to the list of ingredients
   size: StepCount,
   pot: Pot,
 ) {
-  main = Workable.of(tangle(seed, size))
+  main = Workable.of(each(tangle(seed, size), tangle_with_extras(seed, size)))
   page = print(main, pot)
   parts = page.split_text("\nStep ").map(part => listed(part))
   (shopping, steps) = (parts[0], parts[1..])
@@ -92,12 +129,32 @@ test "on any page, later steps take all of a result, and name the step that made
       "\n{step.text}\n{if step.served { "Serve" } else { "Makes" }}: {step.makes}\n"
     )
 
-    portions = parts[at + 2..].flat_map(part => listed(part)).filter_map(line => {
-      part = try line.strip_suffix(" the {step.makes} from step {at + 1}")
-      ratio(if part == "all" { "1" } else { try part.strip_suffix(" of") })
-    })
+    expect taken_later(parts, step.makes, at + 1).equals(ratio(if step.served { "0" } else { "1" }))
+  }
+}
 
-    expect total(portions).equals(ratio(if step.served { "0" } else { "1" }))
+// How much the steps after this one say to take of something that it made.
+fn taken_later(parts: [Str], name: Str, step: Int) -> Ratio {
+  total(parts[step + 1..].flat_map(part => listed(part)).filter_map(line => {
+    part = try line.strip_suffix(" the {name} from step {step}")
+    ratio(if part == "all" { "1" } else { try part.strip_suffix(" of") })
+  }))
+}
+
+test "on any page, later steps take all that's set aside, and no other extra" (
+  seed: u64,
+  size: StepCount,
+) {
+  main = Workable.of(tangle_with_extras(seed, size))
+  page = print(main, fraction.one)
+  parts = page.split_text("\nStep ").list()
+  for at, step in main.recipe.steps {
+    for made in step.also_makes {
+      expect parts[at + 1].count(": {made.makes} (") == 1
+      is_set_aside = parts[at + 1].contains("\nSet aside: {made.makes} (")
+      expect taken_later(parts, made.makes, at + 1)
+        .equals(ratio(if is_set_aside { "1" } else { "0" }))
+    }
   }
 }
 
