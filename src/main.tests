@@ -6,7 +6,7 @@ import server/request_search
 import server/scenarios { Reply, TestClient, anonymous, as_user, kill, start }
 import ./card { Card }
 import ./recipe { Recipe }
-import ./samples { egusi, ingredient, number, step, takes }
+import ./samples { egusi, ingredient, meat_soup, meat_soup_after, number, step, takes }
 
 fn with_server(scenario: fn()) {
   scenarios.run(main, settings: ["HOUSEHOLD_CODE=pepper-and-crayfish"], scenario)
@@ -481,6 +481,129 @@ test "when a variation is accepted and rejected at once, just one of those happe
     outcome = (ada.get(variation).text_at("status"), ada.get(path).int_at("revision"))
     expect (statuses == [200, 409] and outcome == ("accepted", 3))
       or (statuses == [409, 204] and outcome == ("rejected", 2))
+  })
+}
+
+// Adds the sample that has extras, and returns its path.
+fn add_meat_soup(keeper: TestClient) -> Text {
+  "/recipes/{keeper.post("/recipes", card(meat_soup())).text_at("id")}"
+}
+
+fn problems_in(reply: Reply) -> List<Text> {
+  List.filled_by(reply.int_at("problems.size"), at => {
+    "{reply.text_at("problems.{at}.kind")} {reply.text_at("problems.{at}.about")}"
+  })
+}
+
+test "a new recipe with extras is put in order, or refused with its one problem" with scenarios {
+  with_server(() => {
+    ada = sign_up("ada")
+    added = ada.post("/recipes", card(meat_soup_after(it => it.steps.swap(0, 1))))
+    expect added.status() == 201 and added.json_at("recipe") == card(meat_soup())
+
+    for (written, problem) in [
+      (meat_soup_after(it => it.steps[1].takes[0].portion = number("1/2")), "left_over meat"),
+      (meat_soup_after(it => it.steps[3].takes += takes("bones")), "overused bones"),
+      (meat_soup_after(it => it.steps[0].also_makes[1].holds += takes("oil")), "missing bones"),
+      (
+        meat_soup_after(it => it.steps[0].also_makes[1].holds += takes("water onions:3/4")),
+        "takes_nothing boil",
+      ),
+    ] {
+      refused = ada.post("/recipes", card(written))
+      expect refused.status() == 422 and problems_in(refused) == [problem]
+    }
+  })
+}
+
+test "every trace lists what's discarded" with scenarios {
+  with_server(() => {
+    ada = sign_up("ada")
+    path = add_meat_soup(ada)
+    beef = ada.get("{path}/trace/beef?pot=2")
+    expect beef.json_at("moves.0")
+      == `{"from":"beef","to":"meat","portion":"5/6","share":"5/6","amount":"1000"}`
+    expect beef.json_at("discarded")
+      == `[{"step":"bones","dish":"bones","share":"1/6","amount":"200"}]`
+    expect ada.get("{path}/trace/meat").json_at("discarded") == "[]"
+    expect ada.get("{add_egusi(ada)}/trace/beef").json_at("discarded") == "[]"
+  })
+}
+
+test "an edit is refused if an extra repeats an id, or has an unknown fate" with scenarios {
+  with_server(() => {
+    ada = sign_up("ada")
+    path = add_meat_soup(ada)
+    repeated = send_edit(ada, path, "1", it => it.steps[0].also_makes[1].id = "oil")
+    expect repeated.status() == 400 and repeated.text_at("error") == "repeated_id"
+
+    eaten =
+      ada.post("{path}/edits", edit_of(ada, path, 1, "1", _ => {}).replace("discarded", "eaten"))
+    expect eaten.status() == 400 and eaten.text_at("field") == "recipe.steps[0].also_makes[1].fate"
+  })
+}
+
+test "two cooks' changes to one extra are both kept, and its holds aren't scaled" with scenarios {
+  with_server(() => {
+    cooks = [sign_up("ada"), sign_up("bola")]
+    path = add_meat_soup(cooks[0])
+    sent = [
+      edit_of(cooks[0], path, 1, "1", it => it.steps[0].also_makes[0].makes = "soft beef"),
+      edit_of(cooks[1], path, 1, "2", it => {
+        it.ingredients[0].amount = number("1500")
+        it.steps[0].also_makes[0].holds[0].portion = number("4/5")
+        it.steps[0].also_makes[1].holds[0].portion = number("1/5")
+      }),
+    ]
+
+    replies =
+      simulate(only: [], () => tasks.map_index(2, i => cooks[i].post("{path}/edits", sent[i])))
+    expect replies.map(it => it.status()) == [200, 200]
+
+    kill()
+    start([])
+    expect cooks[0].get("{path}?revision=3").json_at("recipe") == card(meat_soup_after(it => {
+      it.ingredients[0].amount = number("750")
+      it.steps[0].also_makes[0].makes = "soft beef"
+      it.steps[0].also_makes[0].holds = takes("beef:4/5 onions:1/4")
+      it.steps[0].also_makes[1].holds = takes("beef:1/5")
+    }))
+  })
+}
+
+test "holds that are too much together become a variation, which the keeper mends" with scenarios {
+  with_server(() => {
+    (ada, bola) = (sign_up("ada"), sign_up("bola"))
+    path = add_meat_soup(ada)
+    first = send_edit(ada, path, "1", it => it.steps[0].also_makes[1].holds += takes("onions:1/2"))
+    saved =
+      send_edit(bola, path, "1", it => it.steps[0].also_makes[0].holds[1].portion = number("3/4"))
+    expect first.status() == 200 and saved.status() == 202
+    expect problems_in(saved) == ["overused onions"] and ada.get(path).int_at("revision") == 2
+
+    var combined = card_in(saved, "combined.recipe")
+    combined.steps[0].also_makes[0].holds[1].portion = number("1/2")
+    body = json.object().object("mended", json.object().put("base", 2).put("recipe", combined))
+    expect ada.post("{path}/variations/{saved.text_at("id")}/accept", body.finish()).status() == 200
+
+    onions = ada.get("{path}/trace/onions")
+    expect List.filled_by(onions.int_at("moves.size"), at => onions.text_at("moves.{at}.to"))
+      == ["meat", "bones", "fry", "paste", "soup", "soup"]
+  })
+}
+
+test "taking away what another cook's extra now holds becomes a variation" with scenarios {
+  with_server(() => {
+    (ada, bola) = (sign_up("ada"), sign_up("bola"))
+    path = add_meat_soup(ada)
+    first = send_edit(ada, path, "1", it => it.steps[0].also_makes[0].holds += takes("water:1/10"))
+    saved = send_edit(bola, path, "1", it => {
+      it.steps[0].takes = takes("beef onions:1/2")
+      it.steps[3].takes += takes("water")
+    })
+
+    expect first.status() == 200 and saved.status() == 202
+    expect problems_in(saved) == ["missing meat"]
   })
 }
 
