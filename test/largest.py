@@ -1,7 +1,9 @@
 #!/usr/bin/env python3
-"""Sends the largest and most tangled recipe through each route of the built server, and compares
-its trace with one worked out in Python's own fractions."""
+"""Sends the largest and most tangled recipes through each route of the built server, and compares
+their traces with ones worked out in Python's own fractions."""
+import collections
 import copy
+import itertools
 import json
 import os
 import subprocess
@@ -11,6 +13,7 @@ from fractions import Fraction
 
 CODE = "pepper-and-crayfish"
 PRIMES = [n for n in range(50, 200) if all(n % d for d in range(2, n))]
+LARGE_PRIMES = [n for n in range(200, 1000) if all(n % d for d in range(2, n))]
 token = ""
 
 
@@ -60,24 +63,58 @@ def largest(tag):
     return {"title": name, "pot": "1", "ingredients": ingredients, "steps": steps}
 
 
+def with_extras(tag, width):
+    """As large, with 100 extras too. The first steps each make `width` of them, and the next step
+    takes them all. Every portion that's left is a hold with a large prime in it, so that shares
+    grow as fast as they can."""
+    card = largest(tag)
+    primes = itertools.cycle(LARGE_PRIMES)
+    extras, passed_on = [], []
+    for n, step in enumerate(card["steps"]):
+        step["served"] = n == 99
+        step["takes"][1:] = [{"from": source, "portion": "1"} for source in passed_on]
+        step["also_makes"] = [
+            {"id": f"{tag}e{k}".rjust(40, "_"), "makes": "é" * 100, "holds": [],
+             "fate": {98: "served", 99: "discarded"}.get(k, "used")}
+            for k in range(100)[n * width:(n + 1) * width]
+        ]
+        extras += [(extra, step["takes"][::-1]) for extra in step["also_makes"]]
+        passed_on = [step["id"]] + [it["id"] for it in step["also_makes"] if it["fate"] == "used"]
+
+    room = 1000 - sum(len(step["takes"]) for step in card["steps"])
+    holds = [(extra, it) for at in range(width + 2) for extra, takes in extras for it in takes[at:at + 1]]
+    assert len(holds) >= room
+    for extra, taken in holds[:room]:
+        extra["holds"].append({"from": taken["from"]})
+    for extra, _ in extras:
+        for held in extra["holds"]:
+            held["portion"] = f"1/{next(primes)}"
+    return card
+
+
 def check_trace(path, card):
     first = card["ingredients"][0]
-    held, expected = {first["id"]: Fraction(1)}, []
+    held, expected = collections.Counter({first["id"]: Fraction(1)}), []
     for step in card["steps"]:
-        moved = [held[it["from"]] * number(it["portion"]) for it in step["takes"] if it["from"] in held]
-        held[step["id"]] = sum(moved)
-        expected += moved
+        for taken in step["takes"]:
+            parts = [
+                (extra["id"], number(it["portion"]))
+                for extra in step["also_makes"] for it in extra["holds"] if it["from"] == taken["from"]
+            ]
+            for to, part in [(step["id"], 1 - sum(part for _, part in parts))] + parts:
+                moved = held[taken["from"]] * number(taken["portion"]) * part
+                if moved:
+                    held[to] += moved
+                    expected.append((to, moved))
 
     trace = call(f"{path}/trace/{first['id']}?pot=999/1000", 200)
-    assert [number(move["share"]) for move in trace["moves"]] == expected
-    served = sum(number(dish["amount"]) for dish in trace["served"])
-    assert served == number(first["amount"]) * Fraction(999, 1000)
+    assert [(move["to"], number(move["share"])) for move in trace["moves"]] == expected
+    ended = sum(number(dish["amount"]) for dish in trace["served"] + trace["discarded"])
+    assert ended == number(first["amount"]) * Fraction(999, 1000)
 
 
-def try_routes():
-    global token
-    token = call("/join", 201, {"name": "ada", "password": "a long password", "code": CODE})["token"]
-    card = largest("a")
+def try_routes(make):
+    card = make("a")
     path = "/recipes/" + call("/recipes", 201, {**card, "steps": card["steps"][::-1]})["id"]
     card = call(path, 200)["recipe"]
     assert call(f"{path}/instructions?pot=1000", 200).count("\nStep ") == 100
@@ -86,11 +123,13 @@ def try_routes():
     reworded = copy.deepcopy(card)
     for step in reworded["steps"]:
         step["text"] = "è" * 1000
+        for extra in step["also_makes"]:
+            extra["makes"] = "è" * 100
     call(f"{path}/edits", 200, {"base": 1, "recipe": reworded})
 
     # Two cooks each replace everything, so their combination is twice the size limit.
-    call(f"{path}/edits", 200, {"base": 2, "recipe": largest("b")})
-    saved = call(f"{path}/edits", 202, {"base": 2, "recipe": largest("c")})
+    call(f"{path}/edits", 200, {"base": 2, "recipe": make("b")})
+    saved = call(f"{path}/edits", 202, {"base": 2, "recipe": make("c")})
     assert [problem["kind"] for problem in saved["problems"]] == ["too_large"]
     variation = f"{path}/variations/{saved['id']}"
     assert len(call(f"{variation}?pot=1000", 200)["combined"]["recipe"]["steps"]) == 200
@@ -104,7 +143,10 @@ server = subprocess.Popen(
 )
 try:
     assert server.stdout.readline(), "the server didn't start"
-    try_routes()
+    token = call("/join", 201, {"name": "ada", "password": "a long password", "code": CODE})["token"]
+    try_routes(largest)
+    try_routes(lambda tag: with_extras(tag, width=8))
+    try_routes(lambda tag: with_extras(tag, width=50))
 finally:
     server.terminate()
     server.wait()
