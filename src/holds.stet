@@ -41,12 +41,9 @@ pub fn problems(recipe: Recipe) -> List<Problem> {
 fn problems_in(step: Step) -> List<Problem> {
   claim result.is_empty() == holds_only_what_it_took(step)
 
-  var found = step.takes.filter_map(it => held_twice(step, it.from))
-  for extra in step.also_makes {
-    found += extra.holds.filter_map(it => not_taken(step, extra, it.from))
-  }
-
-  found
+  step.takes.filter_map(it => held_twice(step, it.from)) + step.also_makes.flat_map(
+    extra => extra.holds.filter_map(it => not_taken(step, extra, it.from))
+  )
 }
 
 fn held_twice(step: Step, id: Id) -> Problem? {

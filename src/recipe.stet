@@ -1,4 +1,6 @@
 // A recipe is a flow: each step takes portions of ingredients, or of what other steps make.
+part proofs/ids
+
 import json { Json }
 import unicode
 import ./fraction { Amount, Portion }
@@ -95,18 +97,19 @@ spec fn are_distinct(ids: [Id]) -> Bool {
   }
 }
 
-// What `has_distinct_ids` says about each of the two lists.
+// What `has_distinct_ids` says about the ingredients and the steps.
 pub proof fn ids_are_apart(of: Recipe) {
   require of.has_distinct_ids()
   claim of.ingredients.all_distinct(it => it.id) and of.steps.all_distinct(it => it.id)
   claim every ingredient in of.ingredients {
-    every step in of.steps { step.id != ingredient.id }
+    every step in of.steps { not is_made_by(ingredient.id, step) }
   }
-}
 
-pub proof fn ids_in_any_order(a: Recipe, b: Recipe) {
-  require a.ingredients == b.ingredients, is_permutation(a.steps, b.steps)
-  claim a.has_distinct_ids() == b.has_distinct_ids()
+  prove every at in 0..of.steps.size {
+    every ingredient in of.ingredients { not is_made_by(ingredient.id, of.steps[at]) }
+  } by {
+    is_new(of, at, ingredient.id)
+  }
 }
 
 pub fn Recipe.repeated_ids(self) -> List<Id> {

@@ -49,6 +49,8 @@ pub fn Share.times(self, other: Share) -> Share {
 
 // What's left of the whole once this is taken from it.
 pub fn Share.rest(self) -> Share {
+  proved require @top.value() <= @bottom.value()
+
   top = @bottom.checked_sub(@top) else panic("no more than the whole is taken")
   Share { top, bottom: @bottom }
 }

@@ -34,7 +34,7 @@ pub fn follow(main: Workable, id: Str, pot: Pot) -> Trace? {
   whole = ingredient.map(it => Share.of(it.amount))
   var found = Trace { id, name, unit: ingredient?.unit, moves: [], served: [], discarded: [] }
   held = flow.shares_of(main, found.id)
-  for Link { from, to, portion } in links.of(scaled.steps) {
+  for Link { from, to, portion } in links.of(main) {
     moved = (held.get(from) else continue).times(portion)
     amount = whole.map(it => "{it.times(moved)}")
     found.moves.push(Move { from, to, portion: "{portion}", share: "{moved}", amount })

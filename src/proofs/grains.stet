@@ -72,8 +72,8 @@ pub spec fn measures(share: Share, count: Int, per: Int) -> Bool {
 }
 
 // These follow a share's count through each thing that's done to it.
-pub proof fn finer(share: Share, count: Int, per: Int) {
-  claim if measures(share, count, per) { measures(share, whole() * count, whole() * per) }
+pub proof fn finer(share: Share, count: Int, per: Int, factor: Int) {
+  claim if measures(share, count, per) { measures(share, factor * count, factor * per) }
 }
 
 pub proof fn portion_of(share: Share, portion: Portion, found: Share, count: Int, per: Int) {
@@ -81,6 +81,21 @@ pub proof fn portion_of(share: Share, portion: Portion, found: Share, count: Int
   require found.top.value() == share.top.value() * portion.top
   require found.bottom.value() == share.bottom.value() * portion.bottom
   claim measures(found, count * of(portion), whole() * per)
+}
+
+pub proof fn product_of(
+  a: Share,
+  b: Share,
+  found: Share,
+  m: Int,
+  per: Int,
+  n: Int,
+  other_per: Int,
+) {
+  require measures(a, m, per), measures(b, n, other_per)
+  require found.top.value() == a.top.value() * b.top.value()
+  require found.bottom.value() == a.bottom.value() * b.bottom.value()
+  claim measures(found, m * n, other_per * per)
 }
 
 pub proof fn sum_of(a: Share, b: Share, found: Share, m: Int, n: Int, per: Int) {

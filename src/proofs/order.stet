@@ -28,7 +28,7 @@ spec fn has_all_it_takes(written: Recipe) -> Bool {
   every step in written.steps {
     every taken in step.takes {
       written.ingredients.any(it => it.id == taken.from)
-        or written.steps.any(it => it.id == taken.from)
+        or written.steps.any(it => is_made_by(taken.from, it))
     }
   }
 }
