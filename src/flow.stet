@@ -107,7 +107,5 @@ fn carry(link: Link, held: Map<Id, Share>, done: ProofOnly<List<Link>>, id: Id) 
   proof grains.finer(earlier, parts_in(done, id, link.to), per, links.whole())
   sum = earlier.plus(moved)
   proof grains.sum_of(earlier, moved, sum, had, more, links.whole() * per)
-  lowest = sum.reduced()
-  proof grains.same_share(sum, lowest, had + more, links.whole() * per)
-  lowest
+  sum.reduced()
 }

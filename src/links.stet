@@ -24,6 +24,8 @@ spec fn is_link_of(link: Link, step: Step) -> Bool {
   step.takes.any(it => it.from == link.from) and is_made_by(link.to, step)
 }
 
+// Each take gives a link to its step's own result, and then one to each extra that holds some of
+// it.
 pub fn of(main: Workable) -> List<Link> {
   claim flows_forward(result)
   claim every link in result {
@@ -41,12 +43,9 @@ pub fn of(main: Workable) -> List<Link> {
   steps = main.recipe.steps
   var found = List<Link>()
   for at, step in steps {
+    // The links so far only lead from what's at hand, and this step's lead to what isn't.
     invariant flows_forward(found)
-    invariant every link in found { is_at_hand(main.recipe, at, link.from) }
-    invariant every link in found {
-      is_counted(link) and steps.any(it => is_made_by(link.to, it))
-    }
-
+      and every link in found { is_at_hand(main.recipe, at, link.from) }
     invariant every source: Id {
       carried(found, source) == grains.whole() * steps[..at].sum(it => asked(it.takes, source))
     }
@@ -68,7 +67,6 @@ fn of_step(step: Step) -> List<Link> {
 
   var found = List<Link>()
   for at, taken in step.takes {
-    invariant every link in found { is_counted(link) and is_link_of(link, step) }
     invariant every source: Id {
       carried(found, source) == grains.whole() * asked(step.takes[..at], source)
     }
@@ -120,12 +118,7 @@ fn to_extras(step: Step, taken: Take) -> List<Link> {
     == step.also_makes.sum(it => asked(it.holds, taken.from)) * grains.of(taken.portion)
 
   var found = List<Link>()
-  for at, extra in step.also_makes {
-    invariant found.sum(it => specks(it))
-      == step.also_makes[..at].sum(it => asked(it.holds, taken.from)) * grains.of(taken.portion)
-
-    found += to_extra(extra, taken)
-  }
+  for extra in step.also_makes { found += to_extra(extra, taken) }
 
   found
 }
@@ -139,10 +132,6 @@ fn to_extra(extra: Extra, taken: Take) -> List<Link> {
 
   var found = List<Link>()
   for at, held in extra.holds {
-    invariant every link in found {
-      is_counted(link) and link.from == taken.from and link.to == extra.id
-    }
-
     invariant found.sum(it => specks(it))
       == asked(extra.holds[..at], taken.from) * grains.of(taken.portion)
 

@@ -28,7 +28,6 @@ pub fn into_main(recipes: Versions<Recipe>) -> Workable {
   }
 
   if not clashes.is_empty() { fail Unmerged { combined, problems: clashes } }
-  proof recipe.ids_are_apart(next.recipe)
   proof same_in_any_order(combined.steps, next.recipe.steps)
   next
 }

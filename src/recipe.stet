@@ -104,12 +104,6 @@ pub proof fn ids_are_apart(of: Recipe) {
   claim every ingredient in of.ingredients {
     every step in of.steps { not is_made_by(ingredient.id, step) }
   }
-
-  prove every at in 0..of.steps.size {
-    every ingredient in of.ingredients { not is_made_by(ingredient.id, of.steps[at]) }
-  } by {
-    is_new(of, at, ingredient.id)
-  }
 }
 
 pub fn Recipe.repeated_ids(self) -> List<Id> {

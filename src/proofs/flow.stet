@@ -109,9 +109,6 @@ proof fn in_specks(taken: Int, times: Int) {
 proof fn only_carried_later(all: [Link], at: Int) {
   require flows_forward(all), 0 <= at < all.size
   claim carried(all[at + 1..], all[at].to) == carried(all, all[at].to)
-
-  prove every link in all[..at + 1] { link.from != all[at].to }
-  prove all == all[..at + 1] + all[at + 1..]
 }
 
 // After `at` links, what's still to be carried and what has ended make up the whole.
@@ -127,7 +124,6 @@ proof fn nothing_is_lost(all: [Link], ends: [Id], id: Id, at: Int) {
   } else {
     (done, link, rest) = (all[..at - 1], all[at - 1], all[at..])
     nothing_is_lost(all, ends, id, at - 1)
-    prove all[..at] == done + [link] and all[at - 1..] == [link] + rest
     to_carry_after(rest, done, link, id)
     ended_after(ends, done, link, id)
 
@@ -160,20 +156,6 @@ proof fn shares_add_up(ids: [Id], held: Map<Id, Share>, count: fn(Id) -> Int, pe
   if ids.last() is some(last) {
     earlier = ids[..ids.size - 1]
     shares_add_up(earlier, held, count, per)
-    prove ids.sum(count) == earlier.sum(count) + count(last)
-    if held.get(last) is some(part) {
-      shares = shares_in(earlier, held)
-      prove (shares + [part])[..shares.size] == shares
-      grains.sums(
-        total(shares).0,
-        total(shares).1,
-        earlier.sum(count),
-        part.top.value(),
-        part.bottom.value(),
-        count(last),
-        per,
-      )
-    }
   }
 }
 
@@ -199,7 +181,6 @@ proof fn all_ends(of: Recipe, all: [Link], id: Id, held: Map<Id, Share>) {
   }
 
   nothing_is_lost(all, ends, id, all.size)
-  prove all[..all.size] == all and all[all.size..].is_empty()
   grains.cancel(ended(ends, all, id), per, links.whole())
   shares_add_up(ends, held, it => parts_in(all, id, it), per)
 }

@@ -60,12 +60,6 @@ pub proof fn add_up(portions: [Portion]) {
   }
 }
 
-// If a/b is m parts in `per`, and c/d is n, then their sum is m + n.
-pub proof fn sums(a: Int, b: Int, m: Int, c: Int, d: Int, n: Int, per: Int) {
-  require a * per == m * b, c * per == n * d
-  claim (a * d + c * b) * per == (m + n) * (b * d)
-}
-
 // Whether the share is `count` parts in `per`.
 pub spec fn measures(share: Share, count: Int, per: Int) -> Bool {
   share.bottom.value() > 0 and share.top.value() * per == count * share.bottom.value()
@@ -103,12 +97,6 @@ pub proof fn sum_of(a: Share, b: Share, found: Share, m: Int, n: Int, per: Int) 
   require found.top.value() == a.top.value() * b.bottom.value() + b.top.value() * a.bottom.value()
   require found.bottom.value() == a.bottom.value() * b.bottom.value()
   claim measures(found, m + n, per)
-}
-
-pub proof fn same_share(a: Share, found: Share, count: Int, per: Int) {
-  require measures(a, count, per), found.bottom.value() > 0
-  require found.top.value() * a.bottom.value() == a.top.value() * found.bottom.value()
-  claim measures(found, count, per)
 }
 
 pub proof fn cancel(a: Int, b: Int, factor: Int) {

@@ -42,9 +42,6 @@ pub proof fn ids_in_any_order(a: Recipe, b: Recipe) {
 
   each_given_once(a)
   each_given_once(b)
-  prove every id: Id { times_given(a, id) == times_given(b, id) } by {
-    permutation_sum(a.steps, b.steps, it => times_made(it, id))
-  }
 }
 
 // An id that's in the recipe belongs to just one ingredient, step or extra.
@@ -58,7 +55,6 @@ pub proof fn names_one_thing(of: Recipe, id: Id) {
 
   each_given_once(of)
   counted_by_step(of.steps, id)
-  prove times_given(of, id) == 1
 }
 
 // What a step makes isn't an ingredient, and no earlier step has made it.
@@ -69,7 +65,4 @@ pub proof fn is_new(of: Recipe, at: Int, id: Id) {
   }
 
   each_given_once(of)
-  prove times_given(of, id) <= 1
-  prove of.steps.sum(it => times_made(it, id))
-    >= of.steps[..at].sum(it => times_made(it, id)) + times_made(of.steps[at], id)
 }

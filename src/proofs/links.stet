@@ -81,6 +81,5 @@ proof fn one_more_step(of: Recipe, at: Int, earlier: [Link], more: [Link]) {
   claim flows_forward(earlier + more)
   claim every link in earlier + more { is_at_hand(of, at + 1, link.from) }
 
-  prove every link in more { is_at_hand(of, at, link.from) }
   prove every link in more { not is_at_hand(of, at, link.to) } by { recipe.is_new(of, at, link.to) }
 }
