@@ -8,6 +8,8 @@ An HTTP service where a household edits recipes as flows of ingredients through 
 
 Whoever knows the code can join, so choose a long one of your own. The server listens on `HOST` and `PORT` (127.0.0.1:8080), and keeps its data in `DATA` (data/). For phones to reach it, put it behind an HTTPS proxy that adds `x-forwarded-for`, and set `HOSTS` to its name and `STET_BEHIND_PROXY=https`. Without that setting every caller has the proxy's address, so one stranger's guesses stop everyone from joining.
 
+Back up `DATA` before upgrading from a build that had no extras, since going back to it needs that backup.
+
 ## A first soup
 Join, and add a recipe. That makes you its keeper.
 ```sh
@@ -44,6 +46,24 @@ api "/recipes/$ID/variations/$THIN"
 api "/recipes/$ID/variations/$THIN/reject" -X POST
 ```
 
+## A step that makes several things
+List a step's *extras* in `also_makes`. Here the meat is lifted out, the bones are thrown away, and the rest is stock.
+```json
+{"id": "boil", "text": "Boil.", "makes": "stock",
+ "takes": [{"from": "beef"}, {"from": "water"}, {"from": "onions", "portion": "1/2"}],
+ "also_makes": [
+   {"id": "meat", "makes": "boiled beef",
+    "holds": [{"from": "beef", "portion": "5/6"}, {"from": "onions", "portion": "1/4"}]},
+   {"id": "bones", "makes": "bones", "fate": "discarded",
+    "holds": [{"from": "beef", "portion": "1/6"}]}]}
+```
+- Each portion in `holds` is of what this step took, so the meat has 1/8 of all the onions.
+- Whatever no extra holds is the step's own result, which is all that the step's id and `served` refer to.
+- An extra's `fate` is `used` (the default), `served` or `discarded`. Later steps take a used one by its id, and have to use it up.
+- **An extra can't separate what an earlier step mixed.** It holds only what its own step takes. A step that takes `meat` can set aside some of `meat`, onions and all, but not just the `beef` in it.
+
+The instructions give each extra a line, which begins "Set aside:", "Serve:" or "Throw away:".
+
 ## Routes
 A *card* is a recipe for one `pot`, as above. Numbers are exact, and are sent as `2`, `0.25`, `"1/3"` or `"1 1/2"`. They come back as text.
 
@@ -54,7 +74,7 @@ A *card* is a recipe for one `pot`, as above. Numbers are exact, and are sent as
 | `GET /recipes` | Lists the recipes |
 | `GET /recipes/:id` | The main recipe's card, `revision` and `keeper` |
 | `GET /recipes/:id/instructions` | Plain text to cook from |
-| `GET /recipes/:id/trace/:item` | Each move of an ingredient or a step's result, and the dishes that it ends in |
+| `GET /recipes/:id/trace/:item` | The `moves` of an ingredient, a step's result or an extra, and where it's `served` or `discarded` |
 | `GET /recipes/:id/revisions` | Who changed it and when, newest first |
 | `POST /recipes/:id/edits` | Takes `base`, `recipe` and perhaps a `name`. Gives 200 with the merged recipe, or 202 with the variation that it became |
 | `GET /recipes/:id/variations` | Lists them, oldest first. `?status=` is `open`, `accepted` or `rejected` |
@@ -63,6 +83,7 @@ A *card* is a recipe for one `pot`, as above. Numbers are exact, and are sent as
 | `POST …/:variation/reject` | For the keeper |
 
 - A recipe, its instructions and its traces take `?pot=` and `?revision=`, and a variation takes `?pot=`.
+- In a trace, each take gives a move to the step's own result and then to each extra, leaving out any that gets none. A move's `portion` is the part of `from` that reaches `to`. A served or discarded extra has its own id as `step`.
 - A card gets 400, on any route, if it's over the size limit, repeats an id or has a bad value. For a bad value, `field` is its path in the request.
 - A list has 50 items to a page. Pass its `next` as `?from=`.
 - A problem has a `kind`, a `message`, and usually the id that it's `about`. The kinds are `left_over`, `overused`, `missing`, `circular`, `takes_nothing`, `no_steps`, `repeated_id`, `too_large` and `clash`.
@@ -70,14 +91,15 @@ A *card* is a recipe for one `pot`, as above. Numbers are exact, and are sent as
 
 ## What's proved, and what's tested
 **Checked whenever a main recipe is saved or loaded,** by checks that are proved to pass exactly the recipes that keep these rules, and that no code can skip:
-- The portions taken from each ingredient, and from each result that isn't served, add up to exactly the whole. Nothing is taken from a served result. So no ingredient is forgotten.
-- Each step takes only ingredients and the results of earlier steps, and no two things share an id.
+- The portions taken from each ingredient, and from each result or extra that isn't served or discarded, add up to exactly the whole. Nothing is taken from one that is. So no ingredient is forgotten.
+- A step's extras hold only things that it takes, and together no more than all that it took of each.
+- Each step takes only ingredients and the results and extras of earlier steps, and no two things share an id.
 
 **Proved,** for calls that return:
 - If a card is accepted, each amount is divided by its pot exactly, so a double pot's is halved, and nothing else changes. A card that's shown has each amount multiplied exactly.
 - If steps with distinct ids have any workable order, sorting them finds one. It loses, adds and changes no step, and a step is only overtaken while it waits for something that it takes.
-- A merge that succeeds keeps both cooks' changes, and makes up none. That covers the title, each field of every ingredient, step and portion, and whatever was added or removed, but not the order of a list. It needs an edit in which no two steps share an id, which is proved of every card that's accepted, and only tested of a variation's combination.
-- The shares of an ingredient or a result that are worked out for the served steps add up to exactly the whole. Turning them into a trace's moves, dishes and amounts is only tested.
+- A merge that succeeds keeps both cooks' changes, and makes up none. That covers the title, each field of every ingredient, step, extra, portion and hold, and whatever was added or removed, but not the order of a list. It needs an edit in which no two steps share an id, which is proved of every card that's accepted, and only tested of a variation's combination.
+- The shares of an ingredient, a result or an extra that are worked out for what's served and what's discarded add up to exactly the whole. Which of those gets how much, and turning the shares into a trace's moves, dishes and amounts, are only tested.
 
 **Proved of every route, and checked on every write too.** This trusts sign-in and the store.
 - A recipe's keeper, its past revisions and its variations never change.
@@ -89,6 +111,8 @@ A *card* is a recipe for one `pot`, as above. Numbers are exact, and are sent as
 - That a merge keeps both cooks' orders wherever one list can, and finds a clash only where there is one, and that a clashing variation's combination has the main recipe's other changes. It's compared with a plain model, on generated edits and on every way to add, remove and rearrange four steps.
 - That a move which can't be cooked changes nothing, on generated recipes of up to 8 steps.
 - That the routes merge the right revisions and save the result, or else a variation. They're compared with a plain book through generated edits, decisions and crashes, and tried with edits at the same time and disk faults.
-- That good cards are accepted, that each move of a trace is right, and that what the printed steps measure out adds up to the list of ingredients. These run on generated recipes of up to 40 steps.
+- That good cards are accepted, that each move of a trace is right, and that what the printed steps measure out adds up to the list of ingredients. These run on generated recipes of up to 40 steps, with and without extras.
+- That an empty extra or result is refused, the size limits, and which problem is reported about what.
+- That data which was saved before there were extras opens, and its waiting variation can be accepted.
 - Reading and printing numbers, and that a printed amount doesn't run into the name after it.
 - That strangers are kept out.
