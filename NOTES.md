@@ -1,16 +1,18 @@
 # Notes
 
 ## Open questions
-None.
+- **Should the printed steps still add up to the list of ingredients?** The ticket on whole grams asks for the nearest whole number on every line, but those don't always add up. Thirds of 100 g would print as 33, 33 and 33, leaving 1 g unused, and halves of 101 g as 51 and 51, using 1 g twice. The ticket doesn't lift rule 1, so on just those pages a step is rounded the other way: 34, 33 and 33, or 51 and 50. If the nearest number matters more than the sum, rule 1 has to leave out the printed page.
 
 ## Rules that must always hold
-1. In the main recipe, nothing is left unused or used twice: the portions taken from each ingredient, and from each result or extra that isn't served or discarded, add up to exactly the whole. Nothing takes from one that is. A step's extras hold only what it took, and no more than all of it.
+1. In the main recipe, nothing is left unused or used twice: the portions taken from each ingredient, and from each result or extra that isn't served or discarded, add up to exactly the whole. Nothing takes from one that is. A step's extras hold only what it took, and no more than all of it. On the printed page too, what the steps measure out adds up to the list of ingredients.
 2. No step in the main recipe uses something that hasn't been made yet, extras included.
 3. An edit made to a double pot is halved before merging, and likewise for any other pot, with no rounding.
 4. Nobody's edit, to an extra or anything else, is lost, or quietly undoes someone else's. It's merged whole, or else saved as a named variation and the main recipe stays as it was.
 5. Only a recipe's keeper accepts or rejects its variations, and each is decided once.
 6. A trace accounts for all of what it follows: what it shows as served and as discarded adds up to exactly the whole.
 7. Nobody outside the household reads or changes its recipes.
+8. A printed amount is always less than 1 g or 1 ml away from the exact one.
+9. Nothing is rounded anywhere but on the printed page.
 
 ## Other rules
 - One server is one household. Whoever knows its code can join, and every cook can read and edit every recipe. Nobody can be removed, even by changing the code, and a forgotten password can't be reset.
@@ -33,7 +35,9 @@ None.
 - The history names the keeper for an accepted variation, and its cook is named only on the variation. The keeper's mended copy can be any recipe, and isn't compared with what the cook sent.
 - Steps keep the cook's order, except that each waits until what it takes has been made.
 - Every step takes something and keeps some for its own result, and every extra holds something. A step whose extras hold too much of one thing, and all of the rest, has both problems: `overused` and `takes_nothing`.
-- Only ingredients' amounts are scaled. Holds and a step's text aren't, units aren't converted, and nothing is rounded, so a third of 500 g prints as 166 2/3 g.
+- Only ingredients' amounts are scaled. Holds and a step's text aren't, and units aren't converted.
+- The printed page rounds an ingredient whose unit is exactly `g` or `ml` to the nearest whole number, after scaling, and a half rounds up. If any of its amounts on that page is under 10 before rounding, all of them print exactly.
+- If the steps' nearest numbers don't add up to the list's, the list stands, and as few steps as possible are rounded the other way, those nearest to a half first. In a tie, the earlier step gets more.
 - If what follows a printed amount doesn't begin with a letter, a sign keeps them apart, as in "2 × 400 g tins".
 - A recipe has at most 100 ingredients, 100 steps, 100 extras and 1000 portions, counting holds. A name has at most 200 bytes, a step's text 2000 and a unit 40, each on one line. An id is up to 40 lower-case letters, digits, hyphens or underscores.
 - In lowest terms, a pot or a portion is a fraction of numbers up to 1000, and a single pot's amount is one of numbers up to a billion. Every amount is above zero.
