@@ -6,3 +6,5 @@ limits src/main.stet
   may read $BACKUP_SENT
   // `including` lets an operator link a subfolder to another disk, which they name in MORE_DATA.
   may edit ($DATA or data) including $MORE_DATA
+  // Nothing is rounded anywhere but on the printed page.
+  only src/instructions may use src/rounding.stet

@@ -31,6 +31,28 @@ pub fn Ratio.equals(self, other: Ratio) -> Bool {
   not @bottom.is_zero() and @top.mul(other.bottom) == other.top.mul(@bottom)
 }
 
+pub fn Ratio.is_under(self, other: Ratio) -> Bool {
+  @top.mul(other.bottom).compare(other.top.mul(@bottom)) < 0
+}
+
+pub fn Ratio.is_within_one_of(self, other: Ratio) -> Bool {
+  @is_under(total([other, ratio("1")])) and other.is_under(total([self, ratio("1")]))
+}
+
+pub fn Ratio.rounded_down(self) -> Ratio {
+  Ratio { top: @top.div_rem(@bottom)?.quotient else panic("no bottom is 0"), bottom: digits("1") }
+}
+
+// A half rounds up.
+pub fn Ratio.nearest(self) -> Ratio { total([self, ratio("1/2")]).rounded_down() }
+
+test "ratios are compared and rounded" {
+  expect ratio("9 3/4").is_under(ratio("10")) and not ratio("20/2").is_under(ratio("10"))
+  expect ratio("33 1/3").is_within_one_of(ratio("34"))
+  expect not ratio("33").is_within_one_of(ratio(each("32", "34")))
+  expect ratio(each("62 1/2", "63", "63 1/3")).nearest().equals(ratio("63"))
+}
+
 test "ratios are read, added and multiplied" {
   expect total([ratio("1 1/2"), ratio("1/3")]).times(ratio("6")).equals(ratio("11"))
   expect not ratio("1/3").equals(ratio("333/1000"))

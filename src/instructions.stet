@@ -2,20 +2,27 @@
 import unicode
 import ./card { Card, Measured }
 import ./fraction { Pot }
-import ./recipe { Fate, Recipe, Take }
+import ./recipe { Fate, Id, Recipe, Take }
+import ./rounding
 import ./share { Share }
 import ./workable { Workable }
 
 pub fn print(main: Workable, pot: Pot) -> Text {
   scaled = Card.of(main.recipe, pot)
   var page = "{scaled.title}\nPot size: {pot}\n\nIngredients\n"
+  var to_measure = Map<Id, Deque<Text>>()
   for ingredient in scaled.ingredients {
-    page.add("- {measure(Share.of(ingredient.amount), ingredient)}\n")
+    (listed, measured) = amounts_of(ingredient, main)
+    page.add("- {measure(listed, ingredient)}\n")
+    to_measure[ingredient.id] = Deque.of(measured)
   }
 
   for at, step in scaled.steps {
     page.add("\nStep {at + 1}\n")
-    for taken in step.takes { page.add("- {describe(taken, main.recipe, scaled)}\n") }
+    for taken in step.takes {
+      page.add("- {describe(taken, main.recipe, scaled, edit to_measure)}\n")
+    }
+
     page.add("{step.text}\n{if step.served { "Serve" } else { "Makes" }}: {step.makes}\n")
     for extra in step.also_makes {
       held = extra.holds.map(it => name_portion(it, main.recipe)).join(", ")
@@ -26,6 +33,20 @@ pub fn print(main: Workable, pot: Pot) -> Text {
   page
 }
 
+// Returns the amount for the list of ingredients, and those for the steps that take it, in order.
+fn amounts_of(ingredient: Measured, main: Workable) -> (Text, List<Text>) {
+  portions = main.recipe.steps.flat_map(step => {
+    step.takes.filter(it => it.from == ingredient.id).map(it => it.portion)
+  })
+
+  if rounding.round(ingredient, portions) is some(rounded) {
+    return ("{rounded.listed}", rounded.measured.map(it => "{it}"))
+  }
+
+  whole = Share.of(ingredient.amount)
+  ("{whole}", portions.map(it => "{whole.times(Share.of(it))}"))
+}
+
 table what_to_do(fate: Fate) -> Str {
   :used      => "Set aside"
   :served    => "Serve"
@@ -33,10 +54,12 @@ table what_to_do(fate: Fate) -> Str {
 }
 
 // An ingredient is measured out, so that the cook has no sums to do. A result has no amount.
-fn describe(taken: Take, of: Recipe, scaled: Card) -> Text {
+// `to_measure` has each ingredient's amounts that haven't been printed yet.
+fn describe(taken: Take, of: Recipe, scaled: Card, edit to_measure: Map<Id, Deque<Text>>) -> Text {
   is_all = taken.portion == fraction.one
   if scaled.ingredients.first_where(it => it.id == taken.from) is some(ingredient) {
-    measured = measure(Share.of(ingredient.amount).times(Share.of(taken.portion)), ingredient)
+    amount = to_measure[taken.from].pop_front() else panic("each portion has an amount")
+    measured = measure(amount, ingredient)
     return if is_all { measured } else { "{measured} ({taken.portion} of the total)" }
   }
 
@@ -51,7 +74,7 @@ fn name_portion(taken: Take, of: Recipe) -> Text {
   if taken.portion == fraction.one { "all the {name}" } else { "{taken.portion} of the {name}" }
 }
 
-fn measure(amount: Share, ingredient: Measured) -> Text {
+fn measure(amount: Str, ingredient: Measured) -> Text {
   Measured { name, unit, .. } = ingredient
   thing: Text = if unit.is_empty() { name } else { "{unit} {name}" }
 

@@ -93,7 +93,11 @@ test "on any page, what the steps measure out adds up to the list of ingredients
   size: StepCount,
   pot: Pot,
 ) {
-  main = Workable.of(each(tangle(seed, size), tangle_with_extras(seed, size)))
+  check_amounts(Workable.of(each(tangle(seed, size), tangle_with_extras(seed, size))), pot)
+}
+
+// Reads each ingredient's amounts back from the page, and compares them with the exact ones.
+fn check_amounts(main: Workable, pot: Pot) {
   page = print(main, pot)
   parts = page.split_text("\nStep ").map(part => listed(part))
   (shopping, steps) = (parts[0], parts[1..])
@@ -103,17 +107,113 @@ test "on any page, what the steps measure out adds up to the list of ingredients
   for at, ingredient in main.recipe.ingredients {
     thing: Text = "{ingredient.unit} {ingredient.name}".trim()
     bought = amount_in(shopping[at], thing) else panic("the list has another thing there")
-    expect bought.equals(ratio("{ingredient.amount}").times(ratio("{pot}")))
     expect total(steps.flat_map(lines => lines.filter_map(it => amount_in(it, thing))))
       .equals(bought)
 
     // Each step gets its own portion, and not another's.
+    whole = ratio("{ingredient.amount}").times(ratio("{pot}"))
+    var exact: List<Ratio> = [whole], printed: List<Ratio> = [bought]
     for place, step in main.recipe.steps {
       line = step.takes.find_where(it => it.from == ingredient.id) else continue
       measured = amount_in(steps[place][line], thing) else panic("the step has another thing there")
-      expect measured.equals(bought.times(ratio("{step.takes[line].portion}")))
+      printed.push(measured)
+      exact.push(whole.times(ratio("{step.takes[line].portion}")))
+    }
+
+    for line, expected in plainly_rounded(exact, ingredient.unit) {
+      expect printed[line].equals(expected) and printed[line].is_within_one_of(exact[line])
     }
   }
+}
+
+// A plain model of the page. The list's amount comes first, and then those of the steps.
+fn plainly_rounded(exact: [Ratio], unit: Str) -> List<Ratio> {
+  if not ["g", "ml"].has(unit) or exact.any(it => it.is_under(ratio("10"))) { return copy exact }
+  nearest = exact.map(it => it.nearest())
+  if total(nearest[1..]).equals(nearest[0]) { return nearest }
+
+  // Round every step down, and hand what's left to those that lost the most.
+  var given = exact[1..].map(it => it.rounded_down()), turns = List.filled_by(given.size, at => at)
+  turns.sort_with((a, b) => {
+    total([exact[b + 1], given[a]]).is_under(total([exact[a + 1], given[b]]))
+  })
+
+  for at in turns {
+    if total(given).is_under(nearest[0]) { given[at] = total([given[at], ratio("1")]) }
+  }
+
+  [nearest[0]] + given
+}
+
+// One ingredient, of which each step takes one of these portions.
+fn split_among(amount: Str, unit: Str, portions: Str) -> Workable {
+  shares = portions.words().list()
+  steps = List.filled_by(shares.size, at => samples.step("s{at}", "it:{shares[at]}", served: true))
+  Workable.of(Recipe {
+    title: "Soup",
+    ingredients: [samples.ingredient("it", amount, unit)],
+    steps,
+  })
+}
+
+// The amounts on its page, beginning with the list's.
+fn amounts(amount: Str, unit: Str, portions: Str, pot: Str = "1") -> List<Text> {
+  listed(print(split_among(amount, unit, portions), number(pot))).map<Text>(
+    line => line.cut_text(" {unit} it").0
+  )
+}
+
+test "grams and millilitres are rounded after scaling, and a half rounds up" {
+  unit = each("g", "ml")
+  expect amounts("200", unit, "1/3 2/3") == ["200", "67", "133"]
+  expect amounts("62 1/2", unit, "1") == ["63", "63"]
+  expect amounts("62 499/1000", unit, "1") == ["62", "62"]
+  expect amounts("10 1/4", unit, "1", pot: "4") == ["41", "41"]
+
+  // A step's portion is of the exact amount. 3/4 of 42 would be rounded to 32.
+  expect amounts("41 3/5", unit, "1/4 3/4") == ["42", "11", "31"]
+}
+
+test "no other unit is rounded" {
+  unit = each("kg", "G", "mL", "grams", "mg", "l", "g ", " ml")
+  expect amounts("200", unit, "1/3 2/3") == ["200", "66 2/3", "133 1/3"]
+  expect listed(page_with("33 1/3", "", "g beef")) == ["33 1/3 g beef", "33 1/3 g beef"]
+}
+
+test "if one amount is under 10 before rounding, all of that ingredient's are exact" {
+  expect amounts("9 999/1000", "g", "1") == ["9 999/1000", "9 999/1000"]
+  expect amounts("99 1/2", "g", "9/10 1/10") == ["99 1/2", "89 11/20", "9 19/20"]
+  expect amounts("33 1/3", "g", "3/10 7/10") == ["33", "10", "23"]
+}
+
+test "if the nearest numbers don't add up, the step that's nearest to a half gives way" {
+  expect amounts("102", "g", "1/10 1/5 7/10") == ["102", "10", "21", "71"]
+  expect amounts("101", "g", "1/5 7/20 9/20") == ["101", "20", "35", "46"]
+  expect amounts("99", "g", "1/5 9/20 7/20") == ["99", "20", "44", "35"]
+}
+
+test "of steps that are as near to a half, the earlier gets more" {
+  expect amounts("100", "g", "1/3 1/3 1/3") == ["100", "34", "33", "33"]
+  expect amounts("200", "ml", "1/3 1/3 1/3") == ["200", "67", "67", "66"]
+  expect amounts("101", "g", "1/2 1/2") == ["101", "51", "50"]
+  expect amounts("42", "g", "1/4 1/4 1/4 1/4") == ["42", "11", "11", "10", "10"]
+}
+
+test "the largest and the finest amounts are rounded, however many steps share them" {
+  amount = each("1000000000", "999999937/2", "999999937/999983", "999999937/999999929")
+  portions: Text = each<Text>("1", "1/1000 999/1000", "1/997 996/997", "1/100 ".repeat(100))
+  check_amounts(split_among(amount, "g", portions), number(each("1000", "999/1000", "997/991")))
+}
+
+type Weight = Int where 1 <= it <= 9
+type Weights = List<Weight> where 1 <= it.size <= 12
+
+test "however an amount is split, its steps add up to it, each within a gram" (
+  weights: Weights,
+  tenths: u16,
+) {
+  portions = weights.map(it => "{it}/{weights.sum()}").join(" ")
+  check_amounts(split_among("{Int(tenths) + 1}/10", "g", portions), fraction.one)
 }
 
 test "on any page, later steps take all of a result, and name the step that made it" (
