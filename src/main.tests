@@ -5,7 +5,7 @@ import server/access_test { Customer }
 import server/request_search
 import server/scenarios { Reply, TestClient, anonymous, as_user, kill, start }
 import ./card { Card }
-import ./recipe { Recipe }
+import ./recipe { Recipe, Step }
 import ./samples { egusi, ingredient, meat_soup, meat_soup_after, number, step, takes }
 
 fn with_server(scenario: fn()) {
@@ -604,6 +604,122 @@ test "taking away what another cook's extra now holds becomes a variation" with 
 
     expect first.status() == 200 and saved.status() == 202
     expect problems_in(saved) == ["missing meat"]
+  })
+}
+
+// Adds a recipe whose amounts don't divide evenly, and returns its path.
+fn add_fried_beef(keeper: TestClient) -> Text {
+  written = Recipe {
+    title: "Egusi soup",
+    ingredients: [
+      ingredient("beef", "500", "g"),
+      ingredient("oil", "200", "ml"),
+      ingredient("salt", "10", "g"),
+      ingredient("egusi", "2", "cups"),
+    ],
+    steps: [
+      Step { ..step("fry", "beef oil:1/3 salt:1/3"), text: "Fry.", makes: "fried beef" },
+      Step {
+        ..step("soup", "fry egusi oil:2/3 salt:2/3", served: true),
+        text: "Simmer.",
+        makes: "egusi soup",
+      },
+    ],
+  }
+
+  "/recipes/{keeper.post("/recipes", card(written)).text_at("id")}"
+}
+
+const two_thirds_page = """
+  Egusi soup
+  Pot size: 2/3
+
+  Ingredients
+  - 333 g beef
+  - 133 ml oil
+  - 6 2/3 g salt
+  - 1 1/3 cups egusi
+
+  Step 1
+  - 333 g beef
+  - 44 ml oil (1/3 of the total)
+  - 2 2/9 g salt (1/3 of the total)
+  Fry.
+  Makes: fried beef
+
+  Step 2
+  - all the fried beef from step 1
+  - 1 1/3 cups egusi
+  - 89 ml oil (2/3 of the total)
+  - 4 4/9 g salt (2/3 of the total)
+  Simmer.
+  Serve: egusi soup
+
+  """
+
+// What's printed before an ingredient's name, in the list and then in each step that takes it.
+fn printed(cook: TestClient, path: Str, pot: Str, name: Str) -> List<Text> {
+  page = cook.get("{path}/instructions?pot={pot}").body
+  page.lines().filter_map<Text>(line => {
+    (try line.cut_text(" (").0.strip_prefix("- ")).strip_suffix(" {name}")
+  })
+}
+
+test "grams and millilitres are printed whole, unless one of them is small" with scenarios {
+  with_server(() => {
+    ada = sign_up("ada")
+    path = add_fried_beef(ada)
+    expect ada.get("{path}/instructions?pot=2/3").body == two_thirds_page
+    expect printed(ada, path, "1", "oil") == ["200 ml", "67 ml", "133 ml"]
+    expect printed(ada, path, "1", "salt") == ["10 g", "3 1/3 g", "6 2/3 g"]
+    expect printed(ada, path, "4", "salt") == ["40 g", "13 g", "27 g"]
+    expect printed(ada, path, "1/8", "beef") == ["63 g", "63 g"]
+    expect printed(ada, path, "1/8", "oil") == ["25 ml", "8 1/3 ml", "16 2/3 ml"]
+  })
+}
+
+test "each revision's page is rounded by its own amounts" with scenarios {
+  with_server(() => {
+    ada = sign_up("ada")
+    path = add_fried_beef(ada)
+    for (base, amount, shown) in [(1, "9 3/4", "9 3/4 g"), (2, "10 1/4", "10 g")] {
+      sent = edit_of(ada, path, base, "1", it => it.ingredients[0].amount = number(amount))
+      expect ada.post("{path}/edits", sent).status() == 200
+      expect printed(ada, path, "1", "beef") == [shown, shown]
+    }
+
+    expect ada.get("{path}/instructions?revision=1&pot=2/3").body == two_thirds_page
+  })
+}
+
+test "a unit that isn't exactly g or ml is printed exactly" with scenarios {
+  with_server(() => {
+    ada = sign_up("ada")
+    for unit in ["grams", "kg", "G"] {
+      path = add_fried_beef(ada)
+      expect send_edit(ada, path, "1", it => it.ingredients[0].unit = unit).status() == 200
+      expect printed(ada, path, "2/3", "beef") == ["333 1/3 {unit}", "333 1/3 {unit}"]
+    }
+  })
+}
+
+test "cards, traces and variations aren't rounded" with scenarios {
+  with_server(() => {
+    ada = sign_up("ada")
+    path = add_fried_beef(ada)
+    expect ada.get("{path}?pot=2/3").text_at("recipe.ingredients.0.amount") == "333 1/3"
+    same = send_edit(ada, path, "2/3", _ => {})
+    expect same.status() == 200 and same.int_at("revision") == 1
+
+    oil = ada.get("{path}/trace/oil?pot=2/3")
+    expect oil.text_at("moves.0.to") == "fry" and oil.text_at("moves.0.amount") == "44 4/9"
+    expect oil.text_at("served.0.amount") == "133 1/3"
+
+    saved = send_edit(ada, path, "2/3", it => it.steps[0].takes[1].portion = number("1/4"))
+    variation = ada.get("{path}/variations/{saved.text_at("id")}?pot=2/3")
+    for side in ["sent", "combined"] {
+      expect variation.text_at("{side}.recipe.ingredients.0.amount") == "333 1/3"
+    }
   })
 }
 
