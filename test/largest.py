@@ -1,6 +1,6 @@
 #!/usr/bin/env python3
 """Sends the largest and most tangled recipes through each route of the built server, and compares
-their traces with ones worked out in Python's own fractions."""
+their traces and rounded amounts with ones worked out in Python's own fractions."""
 import collections
 import copy
 import itertools
@@ -113,6 +113,24 @@ def check_trace(path, card):
     assert ended == number(first["amount"]) * Fraction(999, 1000)
 
 
+def check_rounding(count, amount):
+    """`count` ingredients in grams are each split evenly among as many steps as the limits allow."""
+    ways = 1000 // count
+    card = largest("r")
+    card["ingredients"] = [{**it, "amount": amount, "unit": "g"} for it in card["ingredients"][:count]]
+    for n, step in enumerate(card["steps"]):
+        taken = card["ingredients"][n * 10 % count:][:10]
+        step.update(served=True, takes=[{"from": it["id"], "portion": f"1/{ways}"} for it in taken])
+
+    path = "/recipes/" + call("/recipes", 201, card)["id"]
+    for pot in ["1", "1000", "999/1000"]:
+        page = call(f"{path}/instructions?pot={pot}", 200)
+        printed = [int(line[2:].split(" g ")[0]) for line in page.splitlines() if line.startswith("- ")]
+        listed = int(number(amount) * number(pot) + Fraction(1, 2))
+        each, spare = divmod(listed, ways)
+        assert printed == [listed] * count + [each + (n < spare) for n in range(ways) for _ in range(count)]
+
+
 def try_routes(make):
     card = make("a")
     path = "/recipes/" + call("/recipes", 201, {**card, "steps": card["steps"][::-1]})["id"]
@@ -147,6 +165,10 @@ try:
     try_routes(largest)
     try_routes(lambda tag: with_extras(tag, width=8))
     try_routes(lambda tag: with_extras(tag, width=50))
+    # At pot 1, the first two leave half a gram over in every step.
+    check_rounding(10, "999999950")
+    check_rounding(100, "999999995")
+    check_rounding(10, "999999937/99991")
 finally:
     server.terminate()
     server.wait()
