@@ -1,7 +1,8 @@
 // Prints a recipe to cook from.
 import unicode
+import ./balance
 import ./card { Card, Measured }
-import ./fraction { Pot }
+import ./fraction { Portion, Pot }
 import ./recipe { Fate, Id, Recipe, Take }
 import ./rounding
 import ./share { Share }
@@ -35,16 +36,21 @@ pub fn print(main: Workable, pot: Pot) -> Text {
 
 // Returns the amount for the list of ingredients, and those for the steps that take it, in order.
 fn amounts_of(ingredient: Measured, main: Workable) -> (Text, List<Text>) {
-  portions = main.recipe.steps.flat_map(step => {
-    step.takes.filter(it => it.from == ingredient.id).map(it => it.portion)
-  })
+  proved require main.recipe.ingredients.any(it => it.id == ingredient.id)
 
+  portions = portions_taken(main.recipe, ingredient.id)
   if rounding.round(ingredient, portions) is some(rounded) {
     return ("{rounded.listed}", rounded.measured.map(it => "{it}"))
   }
 
   whole = Share.of(ingredient.amount)
   ("{whole}", portions.map(it => "{whole.times(Share.of(it))}"))
+}
+
+fn portions_taken(of: Recipe, id: Str) -> List<Portion> {
+  claim result == balance.portions_of(of, id)
+
+  of.steps.flat_map(step => step.takes.filter(it => it.from == id).map(it => it.portion))
 }
 
 table what_to_do(fate: Fate) -> Str {
