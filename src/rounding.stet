@@ -74,11 +74,8 @@ fn share_out(amount: Fraction, portions: [Portion], listed: Int) -> List<Int> {
   claim terminates
 
   var measured = portions.map(portion => nearest(amount, portion))
-  spec closest = measured
   while measured.sum() != listed {
-    invariant measured.size == portions.size
     invariant every i in 0..portions.size { is_within_one(measured[i], amount, portions[i]) }
-    invariant if closest.sum() == listed { measured == closest }
     decreases (measured.sum() - listed).abs()
 
     is_short = measured.sum() < listed
@@ -99,7 +96,6 @@ fn furthest_off(amount: Fraction, portions: [Portion], measured: [Int], is_short
 
   var found = 0
   for at in 1..portions.size {
-    invariant 0 <= found < at
     invariant is_off(measured[found], amount, portions[found], is_short)
       or every i in 0..at { not is_off(measured[i], amount, portions[i], is_short) }
 

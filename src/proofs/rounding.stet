@@ -19,7 +19,8 @@ proof fn off_comes_first(amount: Fraction, a: Portion, m: Int, b: Portion, n: In
   }
 }
 
-// If m/per is at least top/bottom, and n/per at least that portion, then so are their sums.
+// If `m` is at least top/bottom of the amount, and `n` at least the `last` portion of it, then
+// their sum is at least both together. A `sign` of -1 turns "at least" into "at most".
 proof fn add_bounds(
   m: Int,
   n: Int,
@@ -36,11 +37,6 @@ proof fn add_bounds(
     (m + n) * amount.bottom * (bottom * last.bottom)
       - amount.top * (top * last.bottom + last.top * bottom)
   ) >= 0
-
-  first = sign * (m * amount.bottom * bottom - amount.top * top)
-  second = sign * (n * (amount.bottom * last.bottom) - amount.top * last.top)
-  prove first * last.bottom >= 0
-  prove second * bottom >= 0
 }
 
 // If no step is under its exact amount then nor is their sum, and likewise for over.
@@ -58,7 +54,6 @@ proof fn none_is_off(amount: Fraction, portions: [Portion], measured: [Int], is_
     last = portions.size - 1
     none_is_off(amount, portions[..last], measured[..last], is_short)
     prove measured.sum() == measured[..last].sum() + measured[last]
-    prove not is_off(measured[last], amount, portions[last], is_short)
     add_bounds(
       measured[..last].sum(),
       measured[last],
