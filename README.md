@@ -64,6 +64,12 @@ List a step's *extras* in `also_makes`. Here the meat is lifted out, the bones a
 
 The instructions give each extra a line, which begins "Set aside:", "Serve:" or "Throw away:".
 
+## Whole grams and millilitres
+The printed instructions round an ingredient whose unit is exactly `g` or `ml` to the nearest whole number, in the list and in the steps. It's scaled to the pot first, and a half rounds up. So 500 g of beef prints as "333 g beef" at pot 2/3.
+- **Small amounts keep their fractions.** If any amount of an ingredient on the page is under 10 before rounding, all of its amounts on that page are exact.
+- **The steps still add up to the list.** Where their nearest numbers wouldn't, the steps that are nearest to a half are rounded the other way, and in a tie the earlier step gets more. So thirds of 100 g print as 34, 33 and 33, and halves of 101 g as 51 and 50. No amount is as much as 1 g or 1 ml from the exact one.
+- **Nothing else is rounded.** Other units and counted things print exactly, and cards, variations, traces and all that's saved keep their exact amounts.
+
 ## Routes
 A *card* is a recipe for one `pot`, as above. Numbers are exact, and are sent as `2`, `0.25`, `"1/3"` or `"1 1/2"`. They come back as text.
 
@@ -100,6 +106,7 @@ A *card* is a recipe for one `pot`, as above. Numbers are exact, and are sent as
 - If steps with distinct ids have any workable order, sorting them finds one. It loses, adds and changes no step, and a step is only overtaken while it waits for something that it takes.
 - A merge that succeeds keeps both cooks' changes, and makes up none. That covers the title, each field of every ingredient, step, extra, portion and hold, and whatever was added or removed, but not the order of a list. It needs an edit in which no two steps share an id, which is proved of every card that's accepted, and only tested of a variation's combination.
 - The shares of an ingredient, a result or an extra that are worked out for what's served and what's discarded add up to exactly the whole. Which of those gets how much, and turning the shares into a trace's moves, dishes and amounts, are only tested.
+- An ingredient is rounded for printing just when it's in `g` or `ml` and none of its amounts is under 10. The list's number is then the nearest. The steps' numbers add up to it, each is less than 1 from the exact amount, and they're the nearest whenever those add up. Which step gives way when they don't, and putting each number on its line of the page, are only tested.
 
 **Proved of every route, and checked on every write too.** This trusts sign-in and the store.
 - A recipe's keeper, its past revisions and its variations never change.
@@ -112,6 +119,7 @@ A *card* is a recipe for one `pot`, as above. Numbers are exact, and are sent as
 - That a move which can't be cooked changes nothing, on generated recipes of up to 8 steps.
 - That the routes merge the right revisions and save the result, or else a variation. They're compared with a plain book through generated edits, decisions and crashes, and tried with edits at the same time and disk faults.
 - That good cards are accepted, that each move of a trace is right, and that what the printed steps measure out adds up to the list of ingredients. These run on generated recipes of up to 40 steps, with and without extras.
+- That cards, variations and traces show exact amounts where the page rounds them. The compiler also lets only the code that prints the page call the rounding.
 - That an empty extra or result is refused, the size limits, and which problem is reported about what.
 - That data which was saved before there were extras opens, and its waiting variation can be accepted.
 - Reading and printing numbers, and that a printed amount doesn't run into the name after it.
