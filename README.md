@@ -97,25 +97,28 @@ A *card* is a recipe for one `pot`, as above. Numbers are exact, and are sent as
 
 ## What's proved, and what's tested
 **Checked whenever a main recipe is saved or loaded,** by checks that are proved to pass exactly the recipes that keep these rules, and that no code can skip:
-- The portions taken from each ingredient, and from each result or extra that isn't served or discarded, add up to exactly the whole. Nothing is taken from one that is. So no ingredient is forgotten.
+- The portions taken from each ingredient, and from each result or extra that isn't served or discarded, add up to exactly the whole. So no ingredient is forgotten. Nothing is taken from what's served or discarded.
 - A step's extras hold only things that it takes, and together no more than all that it took of each.
 - Each step takes only ingredients and the results and extras of earlier steps, and no two things share an id.
 
-**Proved,** for calls that return:
-- If a card is accepted, each amount is divided by its pot exactly, so a double pot's is halved, and nothing else changes. A card that's shown has each amount multiplied exactly.
-- If steps with distinct ids have any workable order, sorting them finds one. It loses, adds and changes no step, and a step is only overtaken while it waits for something that it takes.
-- A merge that succeeds keeps both cooks' changes, and makes up none. That covers the title, each field of every ingredient, step, extra, portion and hold, and whatever was added or removed, but not the order of a list. It needs an edit in which no two steps share an id, which is proved of every card that's accepted, and only tested of a variation's combination.
-- The shares of an ingredient, a result or an extra that are worked out for what's served and what's discarded add up to exactly the whole. Which of those gets how much, and turning the shares into a trace's moves, dishes and amounts, are only tested.
-- An ingredient is rounded for printing just when it's in `g` or `ml` and none of its amounts is under 10. The list's number is then the nearest. The steps' numbers add up to it, each is less than 1 from the exact amount, and they're the nearest whenever those add up. Which step gives way when they don't, and putting each number on its line of the page, are only tested.
+**Proved of the calculations,** whenever they give an answer. That each route hands them the right recipe and pot, and saves or shows their answer, is only tested.
+- **Scaling is exact.** A card that's accepted has each amount divided by its pot, so a double pot's is halved. A card that's shown has each multiplied. Scaling changes nothing else.
+- **If the steps have a workable order, one is found.** No step is lost, added or changed, and a step is only put off while it waits for something that it takes.
+- **A merge keeps both cooks' changes, and makes up none.** That covers the title, each field of every ingredient, step, extra, portion and hold, and whatever was added or removed, but not the order of a list. For an accepted variation, this relies on its steps having different ids, which is only tested.
+- **A trace loses nothing.** The shares that are served and discarded add up to exactly the whole. Which dish gets how much, and the moves and amounts that are shown, are only tested.
+- **Rounded amounts are close, and add up.** An ingredient is rounded just when it's in `g` or `ml` and none of its amounts is under 10. The list gets the nearest whole number. The steps' numbers add up to it, and each is less than 1 from the exact amount. They're the nearest too, whenever those add up. Which step gives way when they don't, and putting each number on its line, are only tested.
+
+**A merge can lose a cook's new order of steps, with no warning.** If one cook moves a step earlier while another gives it something new to wait for, the move may be undone, even where both changes could be kept. REVIEWS.md has an example.
 
 **Proved of every route, and checked on every write too.** This trusts sign-in and the store.
 - A recipe's keeper, its past revisions and its variations never change.
 - Saving or rejecting a variation leaves the main recipe as it was.
 - A variation began from a revision that exists, and its `combined.base` was the latest when it was saved.
-- Only the keeper decides on a variation, and only once. An accepted one names a revision that exists, and that was the latest once it had been accepted.
+- Only the keeper decides on a variation, and only once. An accepted one names the revision that was the latest just after it was accepted. That this revision has the variation's changes is only tested.
 
 **Only tested:**
-- That a merge keeps both cooks' orders wherever one list can, and finds a clash only where there is one, and that a clashing variation's combination has the main recipe's other changes. It's compared with a plain model, on generated edits and on every way to add, remove and rearrange four steps.
+- That a merge finds a clash only where there is one, and that a clashing variation's combination has the main recipe's other changes. It's compared with a plain model, on generated edits.
+- That a merge keeps both cooks' orders wherever one list can, on every way to add, remove and rearrange four steps. This looks at the order before any step is put off to wait for another.
 - That a move which can't be cooked changes nothing, on generated recipes of up to 8 steps.
 - That the routes merge the right revisions and save the result, or else a variation. They're compared with a plain book through generated edits, decisions and crashes, and tried with edits at the same time and disk faults.
 - That good cards are accepted, that each move of a trace is right, and that what the printed steps measure out adds up to the list of ingredients. These run on generated recipes of up to 40 steps, with and without extras.
