@@ -6,7 +6,10 @@ import server/request_search
 import server/scenarios { Reply, TestClient, anonymous, as_user, kill, start }
 import ./card { Card }
 import ./recipe { Recipe, Step }
-import ./samples { egusi, ingredient, meat_soup, meat_soup_after, number, step, takes }
+import ./samples {
+  egusi, ingredient, meat_soup, meat_soup_after, number, pepper_soup, pepper_soup_after, step,
+  takes,
+}
 
 fn with_server(scenario: fn()) {
   scenarios.run(main, settings: ["HOUSEHOLD_CODE=pepper-and-crayfish"], scenario)
@@ -720,6 +723,146 @@ test "cards, traces and variations aren't rounded" with scenarios {
     for side in ["sent", "combined"] {
       expect variation.text_at("{side}.recipe.ingredients.0.amount") == "333 1/3"
     }
+  })
+}
+
+// A recipe that Ada keeps, and that Bola and Chidi edit.
+data Kitchen { ada: TestClient, bola: TestClient, chidi: TestClient, path: Text }
+
+fn Kitchen.of(first: Recipe) -> Kitchen {
+  ada = sign_up("ada")
+  path = "/recipes/{ada.post("/recipes", card(first)).text_at("id")}"
+  Kitchen { ada, bola: sign_up("bola"), chidi: sign_up("chidi"), path }
+}
+
+fn Kitchen.send(self, cook: TestClient, edited: Recipe, base: Int = 1, pot: Str = "1") -> Reply {
+  sent = json.object().put("base", base).put("recipe", Card.of(edited, number(pot)))
+  cook.post("{@path}/edits", sent.finish())
+}
+
+// Both cooks edit revision 1, and the first is merged. Returns the reply to the later one.
+fn Kitchen.send_both(self, first: Recipe, later: Recipe) -> Reply {
+  expect @send(@bola, first).status() == 200
+  @send(@chidi, later)
+}
+
+fn Kitchen.accept(self, variation: Reply) -> Reply {
+  @ada.post("{@path}/variations/{variation.text_at("id")}/accept", `{}`)
+}
+
+fn Kitchen.is_at(self, revision: Int, main: Recipe) -> Bool {
+  shown = @ada.get(@path)
+  shown.int_at("revision") == revision and shown.json_at("recipe") == card(main)
+}
+
+fn steps_in(reply: Reply, field: Str = "recipe") -> Text {
+  card_in(reply, field).steps.map<Text>(it => it.id).join(" ")
+}
+
+// The kind of each problem, for those that aren't about one id.
+fn kinds_in(reply: Reply) -> List<Text> {
+  List.filled_by(reply.int_at("problems.size"), at => reply.text_at("problems.{at}.kind"))
+}
+
+fn boil_first(edit soup: Recipe) { soup.steps.swap(0, 1) }
+
+fn wash_the_beef(edit soup: Recipe) {
+  soup.steps[1].takes = takes("wash")
+  soup.steps.insert(1, step("wash", "beef"))
+}
+
+fn boil_half_of_fry(edit soup: Recipe) {
+  soup.steps[1].takes += takes("fry:1/2")
+  soup.steps[2].takes = takes("fry:1/2 boil")
+}
+
+test "a step that's moved stays there, and another cook's new step goes before it" with scenarios {
+  (moved, washed) = (pepper_soup_after(boil_first), pepper_soup_after(wash_the_beef))
+  (first, later) = each((moved, washed), (washed, moved))
+  with_server(() => {
+    merged = Kitchen.of(pepper_soup()).send_both(first, later)
+    expect merged.status() == 200 and steps_in(merged) == "wash boil fry soup"
+    expect merged.int_at("revision") == 3
+  })
+}
+
+test "no step overtakes a moved one that waits for another cook's new step" with scenarios {
+  base = pepper_soup_after(it => {
+    it.steps[0].takes = takes("onions")
+    it.steps[2].takes += takes("blend")
+    it.steps.insert(2, step("blend", "pepper"))
+  })
+
+  var moved = copy base, washed = copy base
+  moved.steps = [base.steps[1], base.steps[2], base.steps[0], base.steps[3]]
+  wash_the_beef(edit washed)
+  (first, later) = each((moved, washed), (washed, moved))
+  with_server(() => {
+    merged = Kitchen.of(base).send_both(first, later)
+    expect merged.status() == 200 and steps_in(merged) == "wash boil blend fry soup"
+  })
+}
+
+test "a move that another cook's edit makes impossible is a clash" with scenarios {
+  (moved, halved) = (pepper_soup_after(boil_first), pepper_soup_after(boil_half_of_fry))
+  (first, later, its_order) =
+    each((moved, halved, "fry boil soup"), (halved, moved, "boil fry soup"))
+  with_server(() => {
+    kitchen = Kitchen.of(pepper_soup())
+    saved = kitchen.send_both(first, later)
+    expect saved.status() == 202 and kinds_in(saved) == ["clash"]
+    expect steps_in(saved, "combined.recipe") == its_order
+    expect kitchen.is_at(2, first)
+  })
+}
+
+test "accepting a variation keeps a move, whether that came before or after it was saved"
+    with scenarios {
+  is_moved_before = each(false, true)
+  with_server(() => {
+    kitchen = Kitchen.of(pepper_soup())
+    var more_beef = pepper_soup(), washed = pepper_soup_after(wash_the_beef)
+    more_beef.ingredients[2].amount = number("600")
+    washed.ingredients[2].amount = number("700")
+    expect kitchen.send(kitchen.ada, more_beef).status() == 200
+
+    boil_first(edit more_beef)
+    if is_moved_before {
+      expect kitchen.send(kitchen.bola, more_beef, base: 2).status() == 200
+    }
+
+    saved = kitchen.send(kitchen.chidi, washed)
+    expect saved.status() == 202 and problems_in(saved) == ["clash beef"]
+    if not is_moved_before {
+      expect kitchen.send(kitchen.bola, more_beef, base: 2).status() == 200
+    }
+
+    accepted = kitchen.accept(saved)
+    expect accepted.status() == 200 and steps_in(accepted) == "wash boil fry soup"
+    expect amounts(kitchen.ada, kitchen.path) == ["2", "2", "700"]
+  })
+}
+
+// One cook's edit waits as a variation, over its title, while the other's is merged. The two clash,
+// so the keeper can't accept it. Returns her refusal.
+fn refused_after(base: Recipe, waiting: Recipe, since: Recipe) -> Reply {
+  kitchen = Kitchen.of(base)
+  saved =
+    kitchen.send_both(Recipe { ..base, title: "Monday's" }, Recipe { ..waiting, title: "Friday's" })
+  expect saved.status() == 202 and kitchen.send(kitchen.bola, since).status() == 200
+
+  refused = kitchen.accept(saved)
+  expect refused.status() == 409 and kitchen.is_at(3, Recipe { ..since, title: "Monday's" })
+  expect listed_ids(kitchen.ada.get("{kitchen.path}/variations?status=open"))
+    == [saved.text_at("id")]
+  refused
+}
+
+test "a variation stays open if accepting it would undo a move" with scenarios {
+  (moved, halved) = (pepper_soup_after(boil_first), pepper_soup_after(boil_half_of_fry))
+  (waiting, since) = each((moved, halved), (halved, moved))
+  with_server(() => {
+    expect kinds_in(refused_after(pepper_soup(), waiting, since)) == ["clash"]
   })
 }
 

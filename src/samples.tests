@@ -77,6 +77,29 @@ pub fn meat_soup_after(change: fn(edit Recipe)) -> Recipe {
   changed
 }
 
+// Frying and boiling can be done in either order.
+pub fn pepper_soup() -> Recipe {
+  Recipe {
+    title: "Pepper soup",
+    ingredients: [
+      ingredient("onions", "2"),
+      Ingredient { ..ingredient("pepper", "2"), name: "tatashe" },
+      ingredient("beef", "500", "g"),
+    ],
+    steps: [
+      step("fry", "onions pepper"),
+      step("boil", "beef"),
+      step("soup", "fry boil", served: true),
+    ],
+  }
+}
+
+pub fn pepper_soup_after(change: fn(edit Recipe)) -> Recipe {
+  var changed = pepper_soup()
+  change(edit changed)
+  changed
+}
+
 pub type StepCount = Int where 1 <= it <= 40
 
 // A balanced recipe whose steps are shuffled. Each ingredient and each result that isn't served is
