@@ -1,3 +1,4 @@
+import random
 import ./recipe { Fate }
 import ./samples {
   egusi, extra, ingredient, meat_soup, meat_soup_after, number, step, StepCount, takes, tangle,
@@ -252,8 +253,8 @@ fn outcome(recipes: Versions<Recipe>) -> (Recipe, List<Problem>) {
   (next.recipe, [])
 }
 
-// The rest compares `combine` with a model, in which a recipe is a flat set of facts. There are few
-// ids and values, so that the two sides often touch the same thing.
+// The next tests compare `combine` with a model, in which a recipe is a flat set of facts. There
+// are few ids and values, so that the two sides often touch the same thing.
 type Few = Int where 1 <= it <= 3
 type Source = ingredient(Few) | step(Few)
 
@@ -595,5 +596,94 @@ test "if only one side changed, or both did the same, that's the result, in its 
   if is_reversed { new.steps.reverse() }
   for (main, edited) in [(base, new), (new, base), (new, new)] {
     expect combine(Versions { base, main, edited }) == Combination { recipe: new, clashes: [] }
+  }
+}
+
+// The rest draws two edits that always balance together, so only the order of steps is at stake.
+// Every step is a dish of its own. One waits for another by taking an extra from it.
+data Menu { ids: List<Text>, waits: List<(Text, Text)> = [] }
+
+fn Menu.recipe(self) -> Recipe {
+  steps = @ids.map(id => {
+    var made = step(id, "raw-{id}", served: true)
+    for (earlier, later) in @waits {
+      if earlier == id {
+        made.also_makes.push(extra("{id}-for-{later}", "raw-{id}:1/10"))
+      }
+
+      if later == id { made.takes += takes("{earlier}-for-{id}") }
+    }
+
+    made
+  })
+
+  Recipe { title: "Menu", ingredients: @ids.sorted().map(id => ingredient("raw-{id}", "1")), steps }
+}
+
+// A cook may rearrange the steps, adds up to two, and has some wait for earlier ones. No step waits
+// for e, or e for any, so that it can be removed without a clash.
+fn Menu.edited_by(self, cook: Str, edit rng: random.Rng) -> Menu {
+  var ids = copy @ids
+  if rng.below(2) == 0 { rng.shuffle(edit ids) }
+  for n in 0..rng.below(3) { ids.insert(rng.below(ids.size + 1), "{cook}{n}") }
+  waits = pairs(ids.filter(id => id != "e")).filter(_ => rng.below(5) == 0)
+  Menu { ids, waits }
+}
+
+fn two_menus(edit rng: random.Rng) -> Versions<Menu> {
+  base = Menu { ids: ["a", "b", "c", "d", "e"] }
+  var bola = base.edited_by("x", edit rng), chidi = base.edited_by("y", edit rng)
+  if rng.below(4) == 0 { bola.ids.retain(id => id != "e") }
+  if rng.below(2) == 0 { swap(edit bola, edit chidi) }
+  Versions { base, main: bola, edited: chidi }
+}
+
+fn step_ids(of: Recipe) -> List<Text> { of.steps.map<Text>(it => it.id) }
+
+// Each pair of steps that both cooks kept, as this side has them, if it has rearranged those.
+fn new_order(side: Menu, base: Menu, other: Menu) -> List<(Text, Text)> {
+  if not rearranges(side.ids, base.ids, other.ids) { return [] }
+  pairs(side.ids.filter(id => base.ids.has(id) and other.ids.has(id)))
+}
+
+fn has_order(merged: Recipe, wanted: [(Text, Text)]) -> Bool {
+  found = pairs(step_ids(merged))
+  wanted.all(it => found.has(it))
+}
+
+test "a cook's new order is in the main recipe, and it's a clash just if no order can have it" (
+  seed: u64,
+) {
+  var rng = random.new(seed)
+  for _ in 0..20 {
+    menus = two_menus(edit rng)
+    Versions { base, main, edited } = menus
+    wanted = new_order(main, base, edited) + new_order(edited, base, main)
+    can_cook = can_grant(wanted + main.waits + edited.waits, main.ids + edited.ids)
+    var recipes = menus.map(it => it.recipe())
+    (merged, problems) = outcome(recipes)
+    expect problems.any(it => it.kind is :clash) != can_cook
+    if not can_cook { continue }
+    expect problems.is_empty() and has_order(merged, wanted)
+
+    // If the edit has to wait as a variation, accepting it gives the same steps.
+    recipes.main.title = "Monday's"
+    recipes.edited.title = "Friday's"
+    accepted = Versions { base: recipes.main, main: recipes.main, edited: outcome(recipes).0 }
+    expect into_main(accepted).recipe.steps == merged.steps
+  }
+}
+
+test "the main recipe's new order stays, even if an edit's steps aren't written in a workable one" (
+  seed: u64,
+) {
+  var rng = random.new(seed)
+  for _ in 0..20 {
+    var menus = two_menus(edit rng)
+    menus.edited.ids.sort_by(id => id.size)  // What's added goes last.
+    (merged, problems) = outcome(menus.map(it => it.recipe()))
+    if problems.is_empty() {
+      expect has_order(merged, new_order(menus.main, menus.base, menus.edited))
+    }
   }
 }
