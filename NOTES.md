@@ -1,13 +1,10 @@
 # Notes
 
-## Open questions
-- **Should the printed steps still add up to the list of ingredients?** The ticket on whole grams asks for the nearest whole number on every line, but those don't always add up. Thirds of 100 g would print as 33, 33 and 33, leaving 1 g unused, and halves of 101 g as 51 and 51, using 1 g twice. The ticket doesn't lift rule 1, so on just those pages a step is rounded the other way: 34, 33 and 33, or 51 and 50. If the nearest number matters more than the sum, rule 1 has to leave out the printed page.
-
 ## Rules that must always hold
 1. In the main recipe, nothing is left unused or used twice: the portions taken from each ingredient, and from each result or extra that isn't served or discarded, add up to exactly the whole. Nothing takes from one that is. A step's extras hold only what it took, and no more than all of it. On the printed page too, what the steps measure out adds up to the list of ingredients.
 2. No step in the main recipe uses something that hasn't been made yet, extras included.
 3. An edit made to a double pot is halved before merging, and likewise for any other pot, with no rounding.
-4. Nobody's edit, to an extra or anything else, is lost, or quietly undoes someone else's. It's merged whole, or else saved as a named variation and the main recipe stays as it was.
+4. Nobody's edit, to an extra or anything else, is lost, or quietly undoes someone else's. It's merged whole, or else saved as a named variation and the main recipe stays as it was. So a merge never quietly undoes a cook's order of steps.
 5. Only a recipe's keeper accepts or rejects its variations, and each is decided once.
 6. A trace accounts for all of what it follows: what it shows as served and as discarded adds up to exactly the whole.
 7. Nobody outside the household reads or changes its recipes.
@@ -25,7 +22,8 @@
 - A clash over an extra or what it holds is about that extra. One over the order of a step's extras is about the step.
 - Two cooks who make the same change don't clash. Removing something that the other changed does, and so does adding different things under one id, or the same thing in different places.
 - If one cook adds something to a list that the other has rearranged, it keeps its place between what came before it and what came after. If the new order has no such place, it follows the thing that was just before it.
-- An edit's steps are put in a workable order before it's merged, so a move that can't be cooked changes nothing. They're merged as written if that avoids a clash, or if some of them form a circle.
+- The steps that both cooks kept stay in the order of the one who rearranged them. An added step is brought forward if that order needs it, and no further. If no workable order will do, it's a clash that has no `about`, and `combined` has the order of the variation's cook. That's so for a circle that two edits make together too, but an edit's own circle is only `circular`.
+- An edit's steps are put in a workable order before it's merged, so a move that can't be cooked counts only as the order that this gives. That goes for a variation's `combined` too, when it's accepted. They're merged as written if that avoids a clash, or if some of them form a circle.
 - Only the combination has to balance. An edit that's unbalanced by itself is merged if the main recipe has since made up for it, as when it drops a portion of an ingredient that's been removed. Otherwise it becomes a variation.
 - A new recipe that doesn't balance has no main recipe to vary, so it's refused.
 - An edit that changes nothing adds no revision.

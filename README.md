@@ -46,6 +46,12 @@ api "/recipes/$ID/variations/$THIN"
 api "/recipes/$ID/variations/$THIN/reject" -X POST
 ```
 
+## When two cooks edit at once
+Edits are matched by id, and both cooks' changes are kept. Where they *clash*, the later edit gets 202 and becomes a variation with a `clash` problem, and the main recipe stays as it was. Changing one thing in different ways is a clash, and so are these:
+- **A new order that can't be kept.** The steps that both cooks kept stay in the order of the one who rearranged them, and added steps are placed so that the recipe can be cooked. It's a clash if no workable order does that.
+
+Accepting a variation follows the same rules for whatever has changed since it was saved. If that clashes, it gets 409 and stays open.
+
 ## A step that makes several things
 List a step's *extras* in `also_makes`. Here the meat is lifted out, the bones are thrown away, and the rest is stock.
 ```json
@@ -108,8 +114,6 @@ A *card* is a recipe for one `pot`, as above. Numbers are exact, and are sent as
 - **A trace loses nothing.** The shares that are served and discarded add up to exactly the whole. Which dish gets how much, and the moves and amounts that are shown, are only tested.
 - **Rounded amounts are close, and add up.** An ingredient is rounded just when it's in `g` or `ml` and none of its amounts is under 10. The list gets the nearest whole number. The steps' numbers add up to it, and each is less than 1 from the exact amount. They're the nearest too, whenever those add up. Which step gives way when they don't, and putting each number on its line, are only tested.
 
-**A merge can lose a cook's new order of steps, with no warning.** If one cook moves a step earlier while another gives it something new to wait for, the move may be undone, even where both changes could be kept. REVIEWS.md has an example.
-
 **Proved of every route, and checked on every write too.** This trusts sign-in and the store.
 - A recipe's keeper, its past revisions and its variations never change.
 - Saving or rejecting a variation leaves the main recipe as it was.
@@ -119,7 +123,8 @@ A *card* is a recipe for one `pot`, as above. Numbers are exact, and are sent as
 **Only tested:**
 - That a merge finds a clash only where there is one, and that a clashing variation's combination has the main recipe's other changes. It's compared with a plain model, on generated edits.
 - That a merge keeps both cooks' orders wherever one list can, on every way to add, remove and rearrange four steps. This looks at the order before any step is put off to wait for another.
-- That a move which can't be cooked changes nothing, on generated recipes of up to 8 steps.
+- That the saved recipe has a cook's new order of steps, and that it's a clash just if no workable order does. It's compared with a plain search, on generated edits of up to 9 steps.
+- That a move which can't be cooked does what its workable order would, on generated recipes of up to 8 steps.
 - That the routes merge the right revisions and save the result, or else a variation. They're compared with a plain book through generated edits, decisions and crashes, and tried with edits at the same time and disk faults.
 - That good cards are accepted, that each move of a trace is right, and that what the printed steps measure out adds up to the list of ingredients. These run on generated recipes of up to 40 steps, with and without extras.
 - That cards, variations and traces show exact amounts where the page rounds them. The compiler also lets only the code that prints the page call the rounding.

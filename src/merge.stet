@@ -1,5 +1,5 @@
 // Combines an edit with what has happened to the main recipe since the edit began.
-part merged
+part merged, new_order
 
 import ./order
 import ./problem { Problem }
@@ -40,16 +40,27 @@ fn combine_in_either_order(recipes: Versions<Recipe>) -> Combination {
     is_merged(recipes, result.recipe)
   }
 
-  as_written = combine(recipes)
-  edited = Recipe { ..recipes.edited, steps: order.sorted(recipes.edited.steps) }
+  combination = combine(recipes)
+  edited = in_workable_order(recipes.edited)
 
-  // Sorting would only send a circle's steps to the end.
-  if order.problems(edited).any(it => it.kind is :circular) { return as_written }
+  // Sorting would only send a circle's steps to the end. And if the edit's own circle is still
+  // there, no order is to blame for it.
+  is_circular = has_circle(edited)
+  if is_circular and has_circle(in_workable_order(combination.recipe)) { return combination }
+  as_written = keep_new_order(recipes, combination)
+  if is_circular { return as_written }
 
   proof same_in_any_order(edited.steps, recipes.edited.steps)
-  as_sorted = combine(Versions { ..recipes, edited })
+  sorted = Versions { ..recipes, edited }
+  as_sorted = keep_new_order(sorted, combine(sorted))
   if as_written.clashes.size < as_sorted.clashes.size { as_written } else { as_sorted }
 }
+
+fn in_workable_order(recipe: Recipe) -> Recipe {
+  Recipe { ..recipe, steps: order.sorted(recipe.steps) }
+}
+
+fn has_circle(sorted: Recipe) -> Bool { order.problems(sorted).any(it => it.kind is :circular) }
 
 fn combine(recipes: Versions<Recipe>) -> Combination {
   claim if result.clashes.is_empty() { is_merged(recipes, result.recipe) }
@@ -264,9 +275,7 @@ fn describe(what: Str, owner: Str?) -> Text {
   if owner is some(id) { "{what} in {id}" } else { what }
 }
 
-// Returns every key of either side, in the order of the side that rearranged them. What only the
-// other side has goes after all that it follows there, and before the rest. If the new order has no
-// such place, it goes after the last key that it follows there.
+// Returns every key of either side, in the order of the side that rearranged them.
 fn combine_orders(
   keys: Versions<List<Id>>,
   what: Str,
@@ -279,7 +288,14 @@ fn combine_orders(
   compared = keys_to_compare(keys)
   orders = keys.map(list => list.filter(key => compared.has(key)))
   follows_main = settle(orders, what, owner, edit clashes) == orders.main
-  (leader, other) = if follows_main { (keys.main, keys.edited) } else { (keys.edited, keys.main) }
+  if follows_main { weave(keys.main, keys.edited) } else { weave(keys.edited, keys.main) }
+}
+
+// Keeps the leader's order. What only the other side has goes after all that it follows there, and
+// before the rest. If there's no such place, it goes after the last key that it follows there.
+fn weave(leader: [Id], other: [Id]) -> List<Id> {
+  claim every key in leader + other { result.has(key) }
+
   var combined = copy leader, to_come = Set.of(other)
 
   // These are the places after the latest of the other side's keys, and after all of them so far.

@@ -189,7 +189,7 @@ test "putting off a step for a new one doesn't clash with the main recipe's new 
   edited.steps[3].takes += takes("fried")
   edited.steps.push(step("fried", "fish"))
   merged = into_main(Versions { base, main: in_order(base, "stock dodo paste soup eba"), edited })
-  expect merged.recipe == in_order(edited, "stock dodo paste eba fried soup")
+  expect merged.recipe == in_order(edited, "stock dodo paste fried soup eba")
 }
 
 test "an edit with a circle of steps is set aside in its cook's order" {
@@ -672,6 +672,31 @@ test "a cook's new order is in the main recipe, and it's a clash just if no orde
     accepted = Versions { base: recipes.main, main: recipes.main, edited: outcome(recipes).0 }
     expect into_main(accepted).recipe.steps == merged.steps
   }
+}
+
+fn menu(ids: Str, waits: List<(Text, Text)> = []) -> Recipe {
+  Menu { ids: ids.words().map<Text>(id => id), waits }.recipe()
+}
+
+test "only what a moved step waits for is brought forward" {
+  moved = menu("b x a c")
+  longer = menu("a soak wash b c y", [("soak", "wash"), ("wash", "b")])
+  (main, edited) = each((moved, longer), (longer, moved))
+  merged = into_main(Versions { base: menu("a b c"), main, edited }).recipe
+  expect step_ids(merged).join(" ") == "soak wash b x a c y"
+}
+
+test "two new orders are one clash, though neither can be cooked with the other's edit" {
+  (main, edited) = (menu("b a c", [("b", "a")]), menu("a c b"))
+  expect outcome(Versions { base: menu("a b c"), main, edited }).1.map(it => it.message)
+    == ["The edit and the main recipe have changed the order of the steps in different ways."]
+}
+
+test "an edit's own circle isn't a clash, whoever has rearranged the steps" {
+  (main_ids, edited_ids) = each(("a b c", "c a b"), ("c a b", "a b c"))
+  edited = menu(edited_ids, [("a", "b"), ("b", "a")])
+  (_, problems) = outcome(Versions { base: menu("a b c"), main: menu(main_ids), edited })
+  expect problems.map(it => it.kind) == [:circular]
 }
 
 test "the main recipe's new order stays, even if an edit's steps aren't written in a workable one" (

@@ -1,0 +1,62 @@
+// A step is put off until what it takes has been made, and that mustn't undo a cook's new order.
+part of merge
+
+// If either side has rearranged the steps that both kept, places the others so that the recipe can
+// be cooked in that order, or else adds a clash.
+fn keep_new_order(recipes: Versions<Recipe>, combination: Combination) -> Combination {
+  Combination { recipe: combined, clashes } = combination
+  ids = recipes.map(recipe => recipe.steps.map(it => it.id))
+  kept = Set.of(ids.base).intersection(Set.of(ids.main)).intersection(Set.of(ids.edited))
+  orders = recipes.map(it => order_of(kept, it.steps))
+  wanted = order_of(kept, combined.steps)
+  if wanted == orders.base or order_when_cooked(kept, combined) == wanted { return combination }
+
+  placed = Recipe { ..combined, steps: order.sorted(with_needs_first(kept, combined.steps)) }
+  if order_when_cooked(kept, placed) == wanted { return Combination { recipe: placed, clashes } }
+
+  // The edit's order has replaced a new one of the main recipe's, which is a clash already.
+  if orders.main != orders.base and orders.main != wanted { return combination }
+
+  message = "With both the edit and the main recipe, the steps can't be cooked in their new order."
+  edited_order = weave(ids.edited, ids.main)
+  Combination {
+    recipe: Recipe {
+      ..combined,
+      steps: combined.steps.sorted_by(it => place_of(it.id, edited_order)),
+    },
+    clashes: clashes + [Problem { kind: :clash, message }],
+  }
+}
+
+fn order_of(kept: Set<Id>, steps: [Step]) -> List<Id> {
+  steps.map(it => it.id).filter(id => kept.has(id))
+}
+
+// This is none if the recipe can't be cooked in any order.
+fn order_when_cooked(kept: Set<Id>, recipe: Recipe) -> List<Id>? {
+  sorted = in_workable_order(recipe)
+  if has_circle(sorted) { none } else { order_of(kept, sorted.steps) }
+}
+
+// Brings forward whatever a kept step waits for, however indirectly, to just behind that step. So
+// when it's put off, the next kept step doesn't overtake it.
+fn with_needs_first(kept: Set<Id>, steps: [Step]) -> List<Step> {
+  var needed_at = Map<Id, Int>()
+  for at, step in steps {
+    if not kept.has(step.id) { continue }
+    var waiting: List<Step> = [step]
+    while waiting.pop() is some(next) {
+      for maker in steps {
+        if not needed_at.has(maker.id) and next.takes.any(it => maker.produces(it.from)) {
+          needed_at[maker.id] = at
+          waiting.push(maker)
+        }
+      }
+    }
+  }
+
+  ids = steps.map(it => it.id)
+  steps.sorted_by(it => min(place_of(it.id, ids), needed_at.get(it.id) else steps.size))
+}
+
+fn place_of(id: Id, ids: [Id]) -> Int { ids.find(id) else panic("every step is listed") }
