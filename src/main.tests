@@ -5,7 +5,7 @@ import server/access_test { Customer }
 import server/request_search
 import server/scenarios { Reply, TestClient, anonymous, as_user, kill, start }
 import ./card { Card }
-import ./recipe { Recipe, Step }
+import ./recipe { Ingredient, Recipe, Step }
 import ./samples {
   egusi, ingredient, meat_soup, meat_soup_after, number, pepper_soup, pepper_soup_after, step,
   takes,
@@ -863,6 +863,47 @@ test "a variation stays open if accepting it would undo a move" with scenarios {
   (waiting, since) = each((moved, halved), (halved, moved))
   with_server(() => {
     expect kinds_in(refused_after(pepper_soup(), waiting, since)) == ["clash"]
+  })
+}
+
+fn with_pepper(amount: Str, name: Str, unit: Str = "") -> Recipe {
+  pepper_soup_after(it => it.ingredients[1] = Ingredient {
+    id: "pepper",
+    name,
+    amount: number(amount),
+    unit,
+  })
+}
+
+test "one cook's amount doesn't land on what another has renamed" with scenarios {
+  (more, renamed) = (with_pepper("8", "tatashe"), with_pepper("2", "scotch bonnets"))
+  (first, first_pot, later, later_pot) = each((more, "2", renamed, "1"), (renamed, "1", more, "2"))
+  with_server(() => {
+    kitchen = Kitchen.of(pepper_soup())
+    expect kitchen.send(kitchen.bola, first, pot: first_pot).status() == 200
+    saved = kitchen.send(kitchen.chidi, later, pot: later_pot)
+    expect saved.status() == 202 and problems_in(saved) == ["clash pepper"]
+    expect kitchen.is_at(2, first)
+
+    shown = kitchen.ada.get("{kitchen.path}/variations/{saved.text_at("id")}?pot=1")
+    expect shown.json_at("combined.recipe") == card(later)
+  })
+}
+
+test "a new name is merged with a new amount that its cook has too" with scenarios {
+  (more, both) = (with_pepper("8", "tatashe"), with_pepper("8", "scotch bonnets"))
+  (first, later) = each((more, both), (both, more))
+  with_server(() => {
+    merged = Kitchen.of(pepper_soup()).send_both(first, later)
+    expect merged.status() == 200 and merged.json_at("recipe") == card(both)
+  })
+}
+
+test "a variation stays open if accepting it would put a unit on a corrected name" with scenarios {
+  (measured, corrected) = (with_pepper("2", "tatashe", "cups"), with_pepper("2", "tatase"))
+  (waiting, since) = each((measured, corrected), (corrected, measured))
+  with_server(() => {
+    expect problems_in(refused_after(pepper_soup(), waiting, since)) == ["clash pepper"]
   })
 }
 
