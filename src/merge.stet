@@ -135,7 +135,9 @@ Ingredient is Part {
     edited: Ingredient,
     merged: Ingredient,
   ) -> Bool {
-    keeps_both(base.name, main.name, edited.name, merged.name)
+    // It's all as one cook had it, since an amount is only right for what it was meant for.
+    (merged == main or merged == edited)
+      and keeps_both(base.name, main.name, edited.name, merged.name)
       and keeps_both(
         (base.amount, base.unit),
         (main.amount, main.unit),
