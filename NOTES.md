@@ -10,6 +10,7 @@
 7. Nobody outside the household reads or changes its recipes.
 8. A printed amount is always less than 1 g or 1 ml away from the exact one.
 9. Nothing is rounded anywhere but on the printed page.
+10. A merged ingredient always has a name, amount and unit that one cook had together.
 
 ## Other rules
 - One server is one household. Whoever knows its code can join, and every cook can read and edit every recipe. Nobody can be removed, even by changing the code, and a forgotten password can't be reset.

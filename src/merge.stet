@@ -151,13 +151,21 @@ Ingredient is Part {
     _owner: Str?,
     edit clashes: List<Problem>,
   ) -> Ingredient {
-    id = versions.base.id
+    (id, clashes_before) = (versions.base.id, clashes.size)
     name = settle(versions.map(it => it.name), "the name of {id}", id, edit clashes)
 
     // These go together, or "500 g" could be edited to "600 g" and "1/2 kg", and become "600 kg".
     measure = versions.map(it => (it.amount, it.unit))
     (amount, unit) = settle(measure, "the amount of {id}", id, edit clashes)
-    Ingredient { id, name, amount, unit }
+    combined = Ingredient { id, name, amount, unit }
+    if combined == versions.main or combined == versions.edited { return combined }
+
+    if clashes.size == clashes_before {
+      message = "One cook has changed the name of {id}, and another its amount or unit."
+      clashes.push(Problem { kind: :clash, about: id, message })
+    }
+
+    versions.edited
   }
 }
 

@@ -35,6 +35,16 @@ test "an amount isn't combined with another cook's unit" {
   expect combined.recipe.ingredients[0] == ingredient("beef", "600", "g")
 }
 
+test "a clash over an amount is the only one, and brings the edit's name with it" {
+  combined = both(
+    it => it.ingredients[0] = Ingredient { ..ingredient("beef", "1", "kg"), name: "goat" },
+    it => it.ingredients[0].amount = number("600"),
+  )
+
+  expect combined.clashes_on("the amount of beef")
+  expect combined.recipe.ingredients[0] == ingredient("beef", "600", "g")
+}
+
 test "removing what the other side changed is a clash, whichever came first" {
   expect both(it => it.steps[1].text = "Fry.", it => _ = it.steps.remove(1)).clashes_on("paste")
   expect both(it => _ = it.steps.remove(1), it => it.steps[1].text = "Fry.").clashes_on("paste")
@@ -466,6 +476,22 @@ fn check_both_orders(base: [Text], main: [Text], edited: [Text], combined: [Text
   }
 }
 
+// The ingredients that would get a name, amount and unit that neither side has together.
+fn mixed_up(recipes: Versions<Recipe>) -> List<Text> {
+  (base, main, edited) = (facts(recipes.base), facts(recipes.main), facts(recipes.edited))
+  recipes.base.ingredients.map<Text>(it => it.id).filter(id => {
+    keys: List<(Text, Text)> = [(id, "name"), (id, "amount")]
+    merged = keys.map<Text?>(key => if differ(base, edited, [key]) {
+      edited.get(key)
+    } else {
+      main.get(key)
+    })
+
+    added_or_removed(id, [base, main, edited]) is none
+      and [main, edited].all(side => keys.map<Text?>(key => side.get(key)) != merged)
+  })
+}
+
 fn check_against_model(recipes: Versions<Recipe>) {
   (base, main, edited) = (facts(recipes.base), facts(recipes.main), facts(recipes.edited))
   (sides, keys) = ([base, main, edited], base.keys() + main.keys() + edited.keys())
@@ -489,8 +515,12 @@ fn check_against_model(recipes: Versions<Recipe>) {
     }
   })
 
+  // The combination has all of each of these as the edit has it.
+  disputed = mixed_up(recipes)
+  is_clash = facts_clash or lists_clash or not disputed.is_empty()
   combined = combine(recipes)
-  expect combined.clashes.is_empty() != (facts_clash or lists_clash)
+  expect combined.clashes.is_empty() != is_clash
+  expect disputed.all(id => combined.clashes.any(it => it.about == id))
 
   // Even a variation's combination has nothing twice, so it can be merged in its turn.
   expect orders(combined.recipe).all((_, ids) => Set.of(ids).size == ids.size)
@@ -499,7 +529,9 @@ fn check_against_model(recipes: Versions<Recipe>) {
   // recipe's wherever the edit left things alone.
   found = facts(combined.recipe)
   for key in keys + found.keys() {
-    is_edited = if added_or_removed(key.0, sides) is some(whole) {
+    is_edited = if disputed.has(key.0) {
+      true
+    } else if added_or_removed(key.0, sides) is some(whole) {
       differ(base, edited, keys.filter(other => is_within(other.0, whole)))
         or (lists.0.keys() + lists.2.keys()).any(
           it => is_within(it, whole) and lists.0.get(it) != lists.2.get(it)
@@ -511,7 +543,7 @@ fn check_against_model(recipes: Versions<Recipe>) {
     expect found.get(key) == if is_edited { edited.get(key) } else { main.get(key) }
   }
 
-  if facts_clash or lists_clash { return }
+  if is_clash { return }
 
   for key in keys + found.keys() {
     expect found.get(key)
@@ -539,6 +571,22 @@ test "every change of both sides is kept, unless they clash" (
     main: after(start, theirs.first_items(4)),
     edited: after(start, mine.first_items(4)),
   })
+}
+
+test "every way for two cooks to change one ingredient agrees with the model" {
+  base = after(with_steps([]), [:rename(1, 1)])
+  changes: List<Change> = [
+    :rename(1, 2),
+    :rename(1, 3),
+    :measure(1, 2),
+    :measure(1, 3),
+    :set_unit(1, 1),
+    :drop_ingredient(1),
+  ]
+  sides = changes.flat_map(first => changes.map(second => after(base, [first, second])))
+  for main in sides {
+    for edited in sides { check_against_model(Versions { base, main, edited }) }
+  }
 }
 
 fn after_extras(start: Recipe, changes: [(Few, ExtraChange)]) -> Recipe {
