@@ -907,6 +907,57 @@ test "a variation stays open if accepting it would put a unit on a corrected nam
   })
 }
 
+fn with_meat(id: Str) -> Recipe {
+  pepper_soup_after(it => {
+    it.ingredients[2] = ingredient(id, "500", "g")
+    it.steps[1].takes = takes(id)
+  })
+}
+
+fn salted(start: Recipe, id: Str, name: Str) -> Recipe {
+  var result = copy start
+  result.ingredients.push(Ingredient { ..ingredient(id, "10", "g"), name })
+  result.steps[2].takes += takes(id)
+  result
+}
+
+fn ingredients_in(reply: Reply) -> List<Text> {
+  card_in(reply, "recipe").ingredients.map(it => "{it.id} {it.amount}").sorted()
+}
+
+test "two substitutes for one ingredient only both go in if the keeper accepts that"
+    with scenarios {
+  (first, later) = each(("goat", "chicken"), ("chicken", "goat"))
+  with_server(() => {
+    kitchen = Kitchen.of(pepper_soup())
+    saved = kitchen.send_both(with_meat(first), with_meat(later))
+    expect saved.status() == 202 and problems_in(saved) == ["clash beef"]
+    message = saved.text_at("problems.0.message")
+    expect message.contains("goat") and message.contains("chicken")
+    expect kitchen.is_at(2, with_meat(first))
+
+    accepted = kitchen.accept(saved)
+    expect accepted.status() == 200
+    expect ingredients_in(accepted) == ["chicken 500", "goat 500", "onions 2", "pepper 2"]
+  })
+}
+
+test "the same substitute is no clash, though one cook adds something else too" with scenarios {
+  (goat, with_salt) = (with_meat("goat"), salted(with_meat("goat"), "salt", "salt"))
+  (first, later) = each((goat, with_salt), (with_salt, goat))
+  with_server(() => {
+    merged = Kitchen.of(pepper_soup()).send_both(first, later)
+    expect merged.status() == 200 and merged.json_at("recipe") == card(with_salt)
+  })
+}
+
+test "a variation stays open if another substitute has gone in since" with scenarios {
+  with_server(() => {
+    refused = refused_after(pepper_soup(), with_meat("chicken"), with_meat("goat"))
+    expect problems_in(refused) == ["clash beef"]
+  })
+}
+
 // In this model a recipe is four numbers: the amounts of beef and egusi, and the quarters of the
 // onions that go to the stock and to the paste.
 type Few = Int where 1 <= it <= 3
