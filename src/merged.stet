@@ -14,6 +14,22 @@ spec fn is_merged(recipes: Versions<Recipe>, merged: Recipe) -> Bool {
   keeps_both(base.title, main.title, edited.title, merged.title)
     and is_list_merged(base.ingredients, main.ingredients, edited.ingredients, merged.ingredients)
     and is_list_merged(base.steps, main.steps, edited.steps, merged.steps)
+    and has_no_rival_substitutes(recipes, merged.ingredients)
+}
+
+// If both cooks did away with an ingredient, then one of them had everything that's in the pot.
+spec fn has_no_rival_substitutes(recipes: Versions<Recipe>, merged: [Ingredient]) -> Bool {
+  Versions { base, main, edited } = recipes
+  every was in base.ingredients {
+    has_ingredient(main, was.id)
+      or has_ingredient(edited, was.id)
+      or (every it in merged { has_ingredient(main, it.id) })
+      or (every it in merged { has_ingredient(edited, it.id) })
+  }
+}
+
+spec fn has_ingredient(recipe: Recipe, id: Id) -> Bool {
+  with_key(recipe.ingredients, id) is not none
 }
 
 spec fn is_list_merged<T: Part>(base: [T], main: [T], edited: [T], merged: [T]) -> Bool {
