@@ -50,6 +50,7 @@ api "/recipes/$ID/variations/$THIN/reject" -X POST
 Edits are matched by id, and both cooks' changes are kept. Where they *clash*, the later edit gets 202 and becomes a variation with a `clash` problem, and the main recipe stays as it was. Changing one thing in different ways is a clash, and so are these:
 - **A new order that can't be kept.** The steps that both cooks kept stay in the order of the one who rearranged them, and added steps are placed so that the recipe can be cooked. It's a clash if no workable order does that.
 - **One cook's amount on another's ingredient.** It's a clash about an ingredient if it would get a name, amount and unit that neither cook has together, even where the new name only corrects a spelling. `combined` has all three from the variation's cook.
+- **Two substitutes.** If both cooks remove the same ingredient, and each adds one whose id the other doesn't have, it's a clash about the removed one. `combined` keeps both, for the keeper to mend or accept as it is.
 
 Accepting a variation follows the same rules for whatever has changed since it was saved. If that clashes, it gets 409 and stays open.
 
@@ -113,6 +114,7 @@ A *card* is a recipe for one `pot`, as above. Numbers are exact, and are sent as
 - **If the steps have a workable order, one is found.** No step is lost, added or changed, and a step is only put off while it waits for something that it takes.
 - **A merge keeps both cooks' changes, and makes up none.** That covers the title, each field of every ingredient, step, extra, portion and hold, and whatever was added or removed, but not the order of a list. For an accepted variation, this relies on its steps having different ids, which is only tested.
 - **A merged ingredient has a name, amount and unit that one cook had together.** That a variation's `combined` does too is only tested.
+- **Two cooks' substitutes aren't both merged in.** If both removed the same ingredient, then one of them had every ingredient of the merged recipe, going by ids.
 - **A trace loses nothing.** The shares that are served and discarded add up to exactly the whole. Which dish gets how much, and the moves and amounts that are shown, are only tested.
 - **Rounded amounts are close, and add up.** An ingredient is rounded just when it's in `g` or `ml` and none of its amounts is under 10. The list gets the nearest whole number. The steps' numbers add up to it, and each is less than 1 from the exact amount. They're the nearest too, whenever those add up. Which step gives way when they don't, and putting each number on its line, are only tested.
 

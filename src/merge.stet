@@ -1,5 +1,5 @@
 // Combines an edit with what has happened to the main recipe since the edit began.
-part merged, new_order
+part hidden_clashes, merged, new_order
 
 import ./order
 import ./problem { Problem }
@@ -68,6 +68,7 @@ fn combine(recipes: Versions<Recipe>) -> Combination {
   var clashes = List<Problem>()
   title = settle(recipes.map(it => it.title), "the title", none, edit clashes)
   ingredients = combine_lists(recipes.map(it => it.ingredients), none, edit clashes)
+  clashes += rival_substitutes(unshared(recipes.map(it => it.ingredients)))
   steps = combine_lists(recipes.map(it => it.steps), none, edit clashes)
   Combination { recipe: Recipe { title, ingredients, steps }, clashes }
 }

@@ -492,6 +492,15 @@ fn mixed_up(recipes: Versions<Recipe>) -> List<Text> {
   })
 }
 
+fn ingredient_ids(of: Recipe) -> Set<Text> { Set.of(of.ingredients.map<Text>(it => it.id)) }
+
+// The ingredients that both sides remove, if each adds one whose id the other doesn't have.
+fn replaced_twice(recipes: Versions<Recipe>) -> List<Text> {
+  Versions { base, main, edited } = recipes.map(it => ingredient_ids(it))
+  each_adds = not base.union(edited).has_all(main) and not base.union(main).has_all(edited)
+  if each_adds { base.difference(main.union(edited)).keys() } else { [] }
+}
+
 fn check_against_model(recipes: Versions<Recipe>) {
   (base, main, edited) = (facts(recipes.base), facts(recipes.main), facts(recipes.edited))
   (sides, keys) = ([base, main, edited], base.keys() + main.keys() + edited.keys())
@@ -516,7 +525,7 @@ fn check_against_model(recipes: Versions<Recipe>) {
   })
 
   // The combination has all of each of these as the edit has it.
-  disputed = mixed_up(recipes)
+  disputed = mixed_up(recipes) + replaced_twice(recipes)
   is_clash = facts_clash or lists_clash or not disputed.is_empty()
   combined = combine(recipes)
   expect combined.clashes.is_empty() != is_clash
@@ -587,6 +596,30 @@ test "every way for two cooks to change one ingredient agrees with the model" {
   for main in sides {
     for edited in sides { check_against_model(Versions { base, main, edited }) }
   }
+}
+
+fn with_ingredients(ids: [Text]) -> Recipe {
+  Recipe { ..with_steps([]), ingredients: ids.map(id => ingredient(id, "1")) }
+}
+
+test "every way for two cooks to add, remove and rearrange three ingredients agrees with the model" {
+  ids: List<Text> = ["a", "b", "c"]
+  base = with_ingredients(ids[..each(0..=3)])
+  sides = arrangements(ids).map(it => with_ingredients(it))
+  for main in sides {
+    for edited in sides { check_against_model(Versions { base, main, edited }) }
+  }
+}
+
+test "a clash over a substitute names up to ten things that only each cook added" {
+  var main = with_ingredients(["oil", "meat"])
+  main.ingredients[1].name = "goat"
+  edited = with_ingredients(["oil"] + List.filled_by<Text>(12, n => "{n}"))
+  combined = combine(Versions { base: with_ingredients(["beef"]), main, edited })
+  expect combined.clashes.map(it => it.message) == [
+    "Both cooks have removed beef. The main recipe adds goat (meat), "
+      + "and the edit adds 0, 1, 2, 3, 4, 5, 6, 7, 8, 9 and 2 more.",
+  ]
 }
 
 fn after_extras(start: Recipe, changes: [(Few, ExtraChange)]) -> Recipe {

@@ -1,0 +1,41 @@
+// Clashes that don't show when things are matched one id at a time, each within its own list.
+part of merge
+
+// The ingredients whose ids are in just one version. So the base's are those that both cooks
+// removed, and each cook's are those that only they added.
+fn unshared(lists: Versions<List<Ingredient>>) -> Versions<List<Ingredient>> {
+  Versions { base, main, edited } = lists
+  Versions {
+    base: not_in(main, edited, base),
+    main: not_in(base, edited, main),
+    edited: not_in(base, main, edited),
+  }
+}
+
+fn not_in(one: [Ingredient], other: [Ingredient], among: [Ingredient]) -> List<Ingredient> {
+  among.filter(
+    it => not one.any(each => each.id == it.id) and not other.any(each => each.id == it.id)
+  )
+}
+
+// There's no telling what a cook meant to replace an ingredient with, so anything they added
+// counts.
+fn rival_substitutes(own: Versions<List<Ingredient>>) -> List<Problem> {
+  if own.main.is_empty() or own.edited.is_empty() { return [] }
+  added = "The main recipe adds {list_names(own.main)}, and the edit adds {list_names(own.edited)}."
+  own.base.map(it => Problem {
+    kind: :clash,
+    about: it.id,
+    message: "Both cooks have removed {it.id}. {added}",
+  })
+}
+
+// Each of 100 clashes could otherwise name 200 ingredients, which is megabytes.
+fn list_names(ingredients: [Ingredient]) -> Text {
+  named = ingredients.first_items(10).map<Text>(it => {
+    if it.name == it.id { it.id } else { "{it.name} ({it.id})" }
+  })
+
+  rest = ingredients.size - named.size
+  if rest == 0 { named.join(", ") } else { "{named.join(", ")} and {rest} more" }
+}
