@@ -958,6 +958,40 @@ test "a variation stays open if another substitute has gone in since" with scena
   })
 }
 
+test "the soup is only salted twice if the keeper accepts that" with scenarios {
+  (salt, iyo) = (salted(pepper_soup(), "salt", "salt"), salted(pepper_soup(), "iyo", "Salt"))
+  (first, later, its_id) = each((salt, iyo, "iyo"), (iyo, salt, "salt"))
+  with_server(() => {
+    kitchen = Kitchen.of(pepper_soup())
+    saved = kitchen.send_both(first, later)
+    expect saved.status() == 202 and problems_in(saved) == ["clash {its_id}"]
+    message = saved.text_at("problems.0.message")
+    expect message.contains("salt") and message.contains("Salt (iyo)")
+    expect kitchen.is_at(2, first)
+    expect ingredients_in(kitchen.accept(saved))
+      == ["beef 500", "iyo 10", "onions 2", "pepper 2", "salt 10"]
+  })
+}
+
+test "salt and sea salt both go in, and so does salt that one cook lists twice" with scenarios {
+  twice = salted(salted(pepper_soup(), "salt", "salt"), "more", "salt")
+  (salt, sea_salt) =
+    (each(salted(pepper_soup(), "salt", "salt"), twice), salted(pepper_soup(), "iyo", "sea salt"))
+  (first, later) = each((salt, sea_salt), (sea_salt, salt))
+  with_server(() => {
+    merged = Kitchen.of(pepper_soup()).send_both(first, later)
+    expect merged.status() == 200
+    expect merged.int_at("recipe.ingredients.size") == salt.ingredients.size + 1
+  })
+}
+
+test "a variation stays open if its salt has gone in since, under another id" with scenarios {
+  (salt, iyo) = (salted(pepper_soup(), "salt", "salt"), salted(pepper_soup(), "iyo", "Salt"))
+  with_server(() => {
+    expect problems_in(refused_after(pepper_soup(), iyo, salt)) == ["clash iyo"]
+  })
+}
+
 // In this model a recipe is four numbers: the amounts of beef and egusi, and the quarters of the
 // onions that go to the stock and to the paste.
 type Few = Int where 1 <= it <= 3
