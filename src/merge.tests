@@ -622,6 +622,52 @@ test "a clash over a substitute names up to ten things that only each cook added
   ]
 }
 
+// Each row is one thing, as phones may write it.
+const spellings: List<List<Text>> = [
+  ["salt", "Salt", "SALT "],
+  ["sea salt", "Sea salt", "Sea Salt"],
+  ["\u{1eb9}ja", "\u{1eb8}JA", "E\u{323}ja"],
+  ["eja", "Eja", "EJA"],
+]
+
+type UpToFour = Int where 1 <= it <= 4
+data Addition { id: UpToFour, thing: UpToFour, spelling: Few }
+
+fn with_additions(start: Recipe, additions: [Addition]) -> Recipe {
+  var result = copy start
+  for Addition { id, thing, spelling } in additions.first_items(3) {
+    name = spellings[thing - 1][spelling - 1]
+    _ = place(edit result.ingredients, Ingredient { ..ingredient("i{id}", "1"), name })
+  }
+
+  result
+}
+
+fn is_same_thing(a: Ingredient, b: Ingredient) -> Bool {
+  spellings.any(row => row.has(a.name) and row.has(b.name))
+}
+
+test "a thing is in the pot twice with no clash just if one cook had it twice" (
+  history: Addition?,
+  theirs: [Addition],
+  mine: [Addition],
+) {
+  base = with_additions(with_steps([]), if history is some(it) { [it] } else { [] })
+  (main, edited) = (with_additions(base, theirs), with_additions(base, mine))
+  Combination { recipe: combined, clashes } = combine(Versions { base, main, edited })
+  cooks = [ingredient_ids(main), ingredient_ids(edited)]
+  expect ingredient_ids(combined) == cooks[0].union(cooks[1])
+
+  // An id that both have added may clash for another reason.
+  for added in edited.ingredients.filter(it => not cooks[0].has(it.id)) {
+    is_doubled = combined.ingredients.any(it => {
+      is_same_thing(it, added) and not cooks.any(ids => ids.has(it.id) and ids.has(added.id))
+    })
+
+    expect clashes.count(it => it.about == added.id) == if is_doubled { 1 } else { 0 }
+  }
+}
+
 fn after_extras(start: Recipe, changes: [(Few, ExtraChange)]) -> Recipe {
   after(start, changes.map(((which, how)) => Change.extra(1, which, how)))
 }
