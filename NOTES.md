@@ -23,6 +23,7 @@
 - A clash over an extra or what it holds is about that extra. One over the order of a step's extras is about the step.
 - Two cooks who make the same change don't clash. Removing something that the other changed does, and so does adding different things under one id, or the same thing in different places.
 - Where both cooks remove several of the same ingredients, and each adds one of their own, there's a clash about each that was removed. Its message names up to ten of each cook's own additions, and counts the rest.
+- Two added ingredients also count as having the same name if they differ only in spaces at either end, or in how a phone encodes an accent. The accents themselves count, so "ẹja" isn't "eja".
 - If one cook adds something to a list that the other has rearranged, it keeps its place between what came before it and what came after. If the new order has no such place, it follows the thing that was just before it.
 - The steps that both cooks kept stay in the order of the one who rearranged them. An added step is brought forward if that order needs it, and no further. If no workable order will do, it's a clash that has no `about`, and `combined` has the order of the variation's cook. That's so for a circle that two edits make together too, but an edit's own circle is only `circular`.
 - An edit's steps are put in a workable order before it's merged, so a move that can't be cooked counts only as the order that this gives. That goes for a variation's `combined` too, when it's accepted. They're merged as written if that avoids a clash, or if some of them form a circle.

@@ -51,6 +51,7 @@ Edits are matched by id, and both cooks' changes are kept. Where they *clash*, t
 - **A new order that can't be kept.** The steps that both cooks kept stay in the order of the one who rearranged them, and added steps are placed so that the recipe can be cooked. It's a clash if no workable order does that.
 - **One cook's amount on another's ingredient.** It's a clash about an ingredient if it would get a name, amount and unit that neither cook has together, even where the new name only corrects a spelling. `combined` has all three from the variation's cook.
 - **Two substitutes.** If both cooks remove the same ingredient, and each adds one whose id the other doesn't have, it's a clash about the removed one. `combined` keeps both, for the keeper to mend or accept as it is.
+- **One thing added twice.** If each cook adds an ingredient whose id the other doesn't have, and the two have the same name apart from capitals, it's a clash about the later edit's one. `combined` keeps both here too. One cook may still list a name twice. **Only the names are compared, so "salt" and "sea salt" still both go in.**
 
 Accepting a variation follows the same rules for whatever has changed since it was saved. If that clashes, it gets 409 and stays open.
 
@@ -126,6 +127,7 @@ A *card* is a recipe for one `pot`, as above. Numbers are exact, and are sent as
 
 **Only tested:**
 - That a merge finds a clash only where there is one, and that a clashing variation's combination has the main recipe's other changes. It's compared with a plain model, on generated edits.
+- That it's a clash when both cooks add the same name under different ids, on generated additions.
 - That a merge keeps both cooks' orders wherever one list can, on every way to add, remove and rearrange four steps. This looks at the order before any step is put off to wait for another.
 - That the saved recipe has a cook's new order of steps, and that it's a clash just if no workable order does. It's compared with a plain search, on generated edits of up to 9 steps.
 - That a move which can't be cooked does what its workable order would, on generated recipes of up to 8 steps.

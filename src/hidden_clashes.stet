@@ -30,6 +30,16 @@ fn rival_substitutes(own: Versions<List<Ingredient>>) -> List<Problem> {
   })
 }
 
+fn added_twice(own: Versions<List<Ingredient>>) -> List<Problem> {
+  by_name = own.main.group_by(it => unicode.name_key(it.name))
+  own.edited.filter_map(it => {
+    same = try by_name.get(unicode.name_key(it.name))
+    message =
+      "The edit adds {list_names([it])}, and the main recipe already adds {list_names(same)}."
+    Problem { kind: :clash, about: it.id, message }
+  })
+}
+
 // Each of 100 clashes could otherwise name 200 ingredients, which is megabytes.
 fn list_names(ingredients: [Ingredient]) -> Text {
   named = ingredients.first_items(10).map<Text>(it => {

@@ -1,6 +1,7 @@
 // Combines an edit with what has happened to the main recipe since the edit began.
 part hidden_clashes, merged, new_order
 
+import unicode
 import ./order
 import ./problem { Problem }
 import ./recipe { Extra, Id, Ingredient, Recipe, Step, Take }
@@ -68,7 +69,8 @@ fn combine(recipes: Versions<Recipe>) -> Combination {
   var clashes = List<Problem>()
   title = settle(recipes.map(it => it.title), "the title", none, edit clashes)
   ingredients = combine_lists(recipes.map(it => it.ingredients), none, edit clashes)
-  clashes += rival_substitutes(unshared(recipes.map(it => it.ingredients)))
+  own = unshared(recipes.map(it => it.ingredients))
+  clashes += rival_substitutes(own) + added_twice(own)
   steps = combine_lists(recipes.map(it => it.steps), none, edit clashes)
   Combination { recipe: Recipe { title, ingredients, steps }, clashes }
 }

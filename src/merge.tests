@@ -501,6 +501,14 @@ fn replaced_twice(recipes: Versions<Recipe>) -> List<Text> {
   if each_adds { base.difference(main.union(edited)).keys() } else { [] }
 }
 
+// What only the edit adds, if only the main recipe adds something of the same name.
+fn named_twice(recipes: Versions<Recipe>) -> List<Text> {
+  Versions { base, main, edited } = recipes.map(it => ingredient_ids(it))
+  (theirs, mine) = (facts(recipes.main), facts(recipes.edited))
+  names = main.difference(base.union(edited)).keys().map<Text?>(id => theirs.get((id, "name")))
+  edited.difference(base.union(main)).keys().filter(id => names.has(mine.get((id, "name"))))
+}
+
 fn check_against_model(recipes: Versions<Recipe>) {
   (base, main, edited) = (facts(recipes.base), facts(recipes.main), facts(recipes.edited))
   (sides, keys) = ([base, main, edited], base.keys() + main.keys() + edited.keys())
@@ -525,7 +533,7 @@ fn check_against_model(recipes: Versions<Recipe>) {
   })
 
   // The combination has all of each of these as the edit has it.
-  disputed = mixed_up(recipes) + replaced_twice(recipes)
+  disputed = mixed_up(recipes) + replaced_twice(recipes) + named_twice(recipes)
   is_clash = facts_clash or lists_clash or not disputed.is_empty()
   combined = combine(recipes)
   expect combined.clashes.is_empty() != is_clash

@@ -145,11 +145,11 @@ def try_routes(make):
             extra["makes"] = "è" * 100
     call(f"{path}/edits", 200, {"base": 1, "recipe": reworded})
 
-    # Two cooks each replace everything, so every ingredient clashes, and their combination is twice
-    # the size limit.
+    # Two cooks each replace everything, and under one name. So every ingredient that they removed
+    # clashes, as does each that the later cook added, and their combination is twice the size limit.
     call(f"{path}/edits", 200, {"base": 2, "recipe": make("b")})
     saved = call(f"{path}/edits", 202, {"base": 2, "recipe": make("c")})
-    assert [problem["kind"] for problem in saved["problems"]] == ["clash"] * 100 + ["too_large"]
+    assert [problem["kind"] for problem in saved["problems"]] == ["clash"] * 200 + ["too_large"]
     variation = f"{path}/variations/{saved['id']}"
     assert len(call(f"{variation}?pot=1000", 200)["combined"]["recipe"]["steps"]) == 200
     call(f"{variation}/accept", 409, {})
