@@ -7,8 +7,8 @@ import server/scenarios { Reply, TestClient, anonymous, as_user, kill, start }
 import ./card { Card }
 import ./recipe { Ingredient, Recipe, Step }
 import ./samples {
-  egusi, ingredient, meat_soup, meat_soup_after, number, pepper_soup, pepper_soup_after, step,
-  takes,
+  egusi, extra, ingredient, meat_soup, meat_soup_after, number, pepper_soup, pepper_soup_after,
+  step, takes,
 }
 
 fn with_server(scenario: fn()) {
@@ -989,6 +989,41 @@ test "a variation stays open if its salt has gone in since, under another id" wi
   (salt, iyo) = (salted(pepper_soup(), "salt", "salt"), salted(pepper_soup(), "iyo", "Salt"))
   with_server(() => {
     expect problems_in(refused_after(pepper_soup(), iyo, salt)) == ["clash iyo"]
+  })
+}
+
+// The step at this place skims off some of what it takes.
+fn with_fat(at: Size, from: Str) -> Recipe {
+  pepper_soup_after(it => it.steps[at].also_makes = [extra("fat", "{from}:1/10", :discarded)])
+}
+
+test "removing an extra clashes with moving it, and the variation has its cook's side"
+    with scenarios {
+  (removed, moved) = (pepper_soup(), with_fat(2, "boil"))
+  (first, later) = each((removed, moved), (moved, removed))
+  with_server(() => {
+    kitchen = Kitchen.of(with_fat(1, "beef"))
+    saved = kitchen.send_both(first, later)
+    expect saved.status() == 202 and problems_in(saved) == ["clash fat"]
+    expect saved.json_at("combined.recipe") == card(later)
+    expect kitchen.is_at(2, first)
+    expect kitchen.accept(saved).status() == 200 and kitchen.is_at(3, later)
+  })
+}
+
+test "both cooks may remove the same extra" with scenarios {
+  with_server(() => {
+    kitchen = Kitchen.of(with_fat(1, "beef"))
+    expect kitchen.send_both(pepper_soup(), pepper_soup()).status() == 200
+    expect kitchen.is_at(2, pepper_soup())
+  })
+}
+
+test "a variation stays open if accepting it would undo the removal of an extra" with scenarios {
+  (removed, moved) = (pepper_soup(), with_fat(2, "boil"))
+  (waiting, since) = each((removed, moved), (moved, removed))
+  with_server(() => {
+    expect problems_in(refused_after(with_fat(1, "beef"), waiting, since)) == ["clash fat"]
   })
 }
 
