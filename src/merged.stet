@@ -15,6 +15,7 @@ spec fn is_merged(recipes: Versions<Recipe>, merged: Recipe) -> Bool {
     and is_list_merged(base.ingredients, main.ingredients, edited.ingredients, merged.ingredients)
     and is_list_merged(base.steps, main.steps, edited.steps, merged.steps)
     and has_no_rival_substitutes(recipes, merged.ingredients)
+    and has_no_removed_extra(recipes, merged.steps)
 }
 
 // If both cooks did away with an ingredient, then one of them had everything that's in the pot.
@@ -30,6 +31,28 @@ spec fn has_no_rival_substitutes(recipes: Versions<Recipe>, merged: [Ingredient]
 
 spec fn has_ingredient(recipe: Recipe, id: Id) -> Bool {
   with_key(recipe.ingredients, id) is not none
+}
+
+// An extra that either cook did away with isn't in any step.
+spec fn has_no_removed_extra(recipes: Versions<Recipe>, merged: [Step]) -> Bool {
+  Versions { base, main, edited } = recipes
+  every step_id: Id {
+    every id: Id {
+      if has_extra(base.steps, id) and is_in_step(merged, step_id, id) {
+        has_extra(main.steps, id) and has_extra(edited.steps, id)
+      }
+    }
+  }
+}
+
+spec fn has_extra(steps: [Step], id: Id) -> Bool {
+  any step in steps {
+    any extra in step.also_makes { extra.id == id }
+  }
+}
+
+spec fn is_in_step(steps: [Step], step_id: Id, id: Id) -> Bool {
+  with_key(steps, step_id) is some(step) and with_key(step.also_makes, id) is not none
 }
 
 spec fn is_list_merged<T: Part>(base: [T], main: [T], edited: [T], merged: [T]) -> Bool {
