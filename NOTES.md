@@ -4,7 +4,7 @@
 1. In the main recipe, nothing is left unused or used twice: the portions taken from each ingredient, and from each result or extra that isn't served or discarded, add up to exactly the whole. Nothing takes from one that is. A step's extras hold only what it took, and no more than all of it. On the printed page too, what the steps measure out adds up to the list of ingredients.
 2. No step in the main recipe uses something that hasn't been made yet, extras included.
 3. An edit made to a double pot is halved before merging, and likewise for any other pot, with no rounding.
-4. Nobody's edit, to an extra or anything else, is lost, or quietly undoes someone else's. It's merged whole, or else saved as a named variation and the main recipe stays as it was. So a merge never quietly undoes a cook's order of steps.
+4. Nobody's edit, to an extra or anything else, is lost, or quietly undoes someone else's. It's merged whole, or else saved as a named variation and the main recipe stays as it was. So a merge never quietly undoes a cook's order of steps, or their removal of something.
 5. Only a recipe's keeper accepts or rejects its variations, and each is decided once.
 6. A trace accounts for all of what it follows: what it shows as served and as discarded adds up to exactly the whole.
 7. Nobody outside the household reads or changes its recipes.
@@ -19,7 +19,7 @@
 - If two cooks change the same thing in different ways, the later edit becomes a variation, even if the result would balance.
 - A clash that's only about order needs the keeper too. So an edit that added a step can become a variation if it's sent again, without its idempotency key, after being merged with another cook's new order.
 - Edits are matched by id and merged field by field. An amount and its unit count as one field, and so does the order of a list.
-- Extras are matched within their step, so moving one to another step removes it and adds a new one. An edit that leaves out a step's `also_makes` removes its extras.
+- Extras are matched within their step, so moving one to another step removes it and adds a new one. But that clashes with another cook's removing it, or its step. An edit that leaves out a step's `also_makes` removes its extras.
 - A clash over an extra or what it holds is about that extra. One over the order of a step's extras is about the step.
 - Two cooks who make the same change don't clash. Removing something that the other changed does, and so does adding different things under one id, or the same thing in different places.
 - Where both cooks remove several of the same ingredients, and each adds one of their own, there's a clash about each that was removed. Its message names up to ten of each cook's own additions, and counts the rest.

@@ -52,6 +52,7 @@ Edits are matched by id, and both cooks' changes are kept. Where they *clash*, t
 - **One cook's amount on another's ingredient.** It's a clash about an ingredient if it would get a name, amount and unit that neither cook has together, even where the new name only corrects a spelling. `combined` has all three from the variation's cook.
 - **Two substitutes.** If both cooks remove the same ingredient, and each adds one whose id the other doesn't have, it's a clash about the removed one. `combined` keeps both, for the keeper to mend or accept as it is.
 - **One thing added twice.** If each cook adds an ingredient whose id the other doesn't have, and the two have the same name apart from capitals, it's a clash about the later edit's one. `combined` keeps both here too. One cook may still list a name twice. **Only the names are compared, so "salt" and "sea salt" still both go in.**
+- **Removing an extra that the other cook moves** to another step under the same id. The clash is about the extra, and `combined` has the side of the variation's cook.
 
 Accepting a variation follows the same rules for whatever has changed since it was saved. If that clashes, it gets 409 and stays open.
 
@@ -116,6 +117,7 @@ A *card* is a recipe for one `pot`, as above. Numbers are exact, and are sent as
 - **A merge keeps both cooks' changes, and makes up none.** That covers the title, each field of every ingredient, step, extra, portion and hold, and whatever was added or removed, but not the order of a list. For an accepted variation, this relies on its steps having different ids, which is only tested.
 - **A merged ingredient has a name, amount and unit that one cook had together.** That a variation's `combined` does too is only tested.
 - **Two cooks' substitutes aren't both merged in.** If both removed the same ingredient, then one of them had every ingredient of the merged recipe, going by ids.
+- **An extra that either cook removed is in no step of the merged recipe.**
 - **A trace loses nothing.** The shares that are served and discarded add up to exactly the whole. Which dish gets how much, and the moves and amounts that are shown, are only tested.
 - **Rounded amounts are close, and add up.** An ingredient is rounded just when it's in `g` or `ml` and none of its amounts is under 10. The list gets the nearest whole number. The steps' numbers add up to it, and each is less than 1 from the exact amount. They're the nearest too, whenever those add up. Which step gives way when they don't, and putting each number on its line, are only tested.
 

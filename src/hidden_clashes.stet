@@ -49,3 +49,33 @@ fn list_names(ingredients: [Ingredient]) -> Text {
   rest = ingredients.size - named.size
   if rest == 0 { named.join(", ") } else { "{named.join(", ")} and {rest} more" }
 }
+
+// Adds a clash for each extra that one side has moved and the other removed. If the edit removed
+// it, it's taken out of its new step.
+fn settle_moved_extras(
+  recipes: Versions<Recipe>,
+  edit steps: List<Step>,
+  edit clashes: List<Problem>,
+) {
+  Versions { base, main, edited } = recipes
+  removed_by_edit = moved_but_removed(base, mover: main, remover: edited)
+  for id in removed_by_edit + moved_but_removed(base, mover: edited, remover: main) {
+    message = "One cook has removed {id}, and another has moved it to a different step."
+    clashes.push(Problem { kind: :clash, about: id, message })
+  }
+
+  if removed_by_edit.is_empty() { return }
+  for edit step in steps { step.also_makes.retain(it => not removed_by_edit.has(it.id)) }
+}
+
+fn moved_but_removed(base: Recipe, mover: Recipe, remover: Recipe) -> List<Id> {
+  removed =
+    Set.of(base.extras().map(it => it.id)).difference(Set.of(remover.extras().map(it => it.id)))
+  was = index(base.steps)
+  mover.steps.flat_map(step => {
+    step.also_makes.map(it => it.id).filter(id => {
+      removed.has(id)
+        and not (was.get(step.id) is some(before) and before.also_makes.any(it => it.id == id))
+    })
+  })
+}

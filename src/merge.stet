@@ -71,7 +71,8 @@ fn combine(recipes: Versions<Recipe>) -> Combination {
   ingredients = combine_lists(recipes.map(it => it.ingredients), none, edit clashes)
   own = unshared(recipes.map(it => it.ingredients))
   clashes += rival_substitutes(own) + added_twice(own)
-  steps = combine_lists(recipes.map(it => it.steps), none, edit clashes)
+  var steps = combine_lists(recipes.map(it => it.steps), none, edit clashes)
+  settle_moved_extras(recipes, edit steps, edit clashes)
   Combination { recipe: Recipe { title, ingredients, steps }, clashes }
 }
 

@@ -509,6 +509,21 @@ fn named_twice(recipes: Versions<Recipe>) -> List<Text> {
   edited.difference(base.union(main)).keys().filter(id => names.has(mine.get((id, "name"))))
 }
 
+// The paths to which this side has moved an extra that the other has removed.
+fn moved_from_under(side: Recipe, base: Recipe, other: Recipe) -> List<Text> {
+  (was, theirs) = (extra_paths(base), extra_paths(other))
+  extra_paths(side).filter(path => {
+    ending = "/{path.cut('/').1 else panic("it's an extra's path")}"
+    not was.has(path)
+      and was.any(it => it.ends_with(ending))
+      and not theirs.any(it => it.ends_with(ending))
+  })
+}
+
+fn extra_paths(of: Recipe) -> List<Text> {
+  facts(of).keys().filter(key => key.1 == "fate").map(key => key.0)
+}
+
 fn check_against_model(recipes: Versions<Recipe>) {
   (base, main, edited) = (facts(recipes.base), facts(recipes.main), facts(recipes.edited))
   (sides, keys) = ([base, main, edited], base.keys() + main.keys() + edited.keys())
@@ -533,11 +548,15 @@ fn check_against_model(recipes: Versions<Recipe>) {
   })
 
   // The combination has all of each of these as the edit has it.
-  disputed = mixed_up(recipes) + replaced_twice(recipes) + named_twice(recipes)
+  disputed = mixed_up(recipes)
+    + replaced_twice(recipes)
+    + named_twice(recipes)
+    + moved_from_under(recipes.main, recipes.base, recipes.edited)
+    + moved_from_under(recipes.edited, recipes.base, recipes.main)
   is_clash = facts_clash or lists_clash or not disputed.is_empty()
   combined = combine(recipes)
   expect combined.clashes.is_empty() != is_clash
-  expect disputed.all(id => combined.clashes.any(it => it.about == id))
+  expect disputed.all(path => combined.clashes.any(it => it.about == (path.cut('/').1 else path)))
 
   // Even a variation's combination has nothing twice, so it can be merged in its turn.
   expect orders(combined.recipe).all((_, ids) => Set.of(ids).size == ids.size)
@@ -691,6 +710,26 @@ test "when both sides change one step's extras, every change is kept, unless the
     main: after_extras(start, theirs.first_items(4)),
     edited: after_extras(start, mine.first_items(4)),
   })
+}
+
+test "every way for two cooks to move or remove an extra and its step agrees with the model" {
+  var sides = List<Recipe>()
+  for ids in arrangements(["s1", "s2", "s3"]).filter(it => it.is_sorted()) {
+    sides.push(with_steps(ids))
+    for at in 0..ids.size {
+      for fate in [Fate.served, Fate.discarded] {
+        var side = with_steps(ids)
+        side.steps[at].also_makes = [extra("e1", "i1", fate)]
+        sides.push(side)
+      }
+    }
+  }
+
+  var base = with_steps(["s1", "s2"])
+  base.steps[0].also_makes = [extra("e1", "i1", :served)]
+  for main in sides {
+    for edited in sides { check_against_model(Versions { base, main, edited }) }
+  }
 }
 
 // Every list of some of these ids, in every order.
