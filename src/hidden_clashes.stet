@@ -57,6 +57,15 @@ fn settle_moved_extras(
   edit steps: List<Step>,
   edit clashes: List<Problem>,
 ) {
+  claim clashes.size >= (old clashes).size
+  claim if clashes.size == (old clashes).size { steps == old steps }
+  claim if clashes.size == (old clashes).size
+      and is_list_merged(recipes.base.steps, recipes.main.steps, recipes.edited.steps, steps) {
+    has_no_removed_extra(recipes, steps)
+  } by {
+    only_a_move_keeps_an_extra(recipes, steps)
+  }
+
   Versions { base, main, edited } = recipes
   removed_by_edit = moved_but_removed(base, mover: main, remover: edited)
   for id in removed_by_edit + moved_but_removed(base, mover: edited, remover: main) {
@@ -69,6 +78,10 @@ fn settle_moved_extras(
 }
 
 fn moved_but_removed(base: Recipe, mover: Recipe, remover: Recipe) -> List<Id> {
+  claim if result.is_empty() {
+    moves_nothing_removed(base.steps, mover.steps, remover.steps)
+  }
+
   removed =
     Set.of(base.extras().map(it => it.id)).difference(Set.of(remover.extras().map(it => it.id)))
   was = index(base.steps)

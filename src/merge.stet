@@ -1,5 +1,5 @@
 // Combines an edit with what has happened to the main recipe since the edit began.
-part hidden_clashes, merged, new_order
+part hidden_clashes, merged, new_order, proofs/merge
 
 import unicode
 import ./order
@@ -29,7 +29,7 @@ pub fn into_main(recipes: Versions<Recipe>) -> Workable {
   }
 
   if not clashes.is_empty() { fail Unmerged { combined, problems: clashes } }
-  proof same_in_any_order(combined.steps, next.recipe.steps)
+  proof merged_in_any_order(recipes, combined, next.recipe)
   next
 }
 
@@ -37,7 +37,9 @@ pub fn into_main(recipes: Versions<Recipe>) -> Workable {
 // can't be cooked would count as a new order. But a step that's put off may make a new order that
 // the cook never wrote, so theirs is used if that avoids a clash.
 fn combine_in_either_order(recipes: Versions<Recipe>) -> Combination {
-  claim if result.clashes.is_empty() and recipes.edited.steps.all_distinct(it => it.id) {
+  claim if result.clashes.is_empty()
+      and recipes.edited.steps.all_distinct(it => it.id)
+      and result.recipe.steps.all_distinct(it => it.id) {
     is_merged(recipes, result.recipe)
   }
 
@@ -51,9 +53,9 @@ fn combine_in_either_order(recipes: Versions<Recipe>) -> Combination {
   as_written = keep_new_order(recipes, combination)
   if is_circular { return as_written }
 
-  proof same_in_any_order(edited.steps, recipes.edited.steps)
   sorted = Versions { ..recipes, edited }
   as_sorted = keep_new_order(sorted, combine(sorted))
+  proof edited_in_any_order(recipes, sorted.edited, as_sorted.recipe)
   if as_written.clashes.size < as_sorted.clashes.size { as_written } else { as_sorted }
 }
 

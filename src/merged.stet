@@ -82,11 +82,3 @@ spec fn with_key<T: Part>(items: [T], key: Id) -> T? {
   last = items.last() else return none
   if last.key() == key { last } else { with_key(items[..items.size - 1], key) }
 }
-
-// Sorting the steps doesn't change which one has an id.
-proof fn same_in_any_order(a: [Step], b: [Step]) {
-  require is_permutation(a, b)
-  claim if b.all_distinct(it => it.id) {
-    every id: Id { with_key(a, id) == with_key(b, id) }
-  }
-}

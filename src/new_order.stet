@@ -4,6 +4,14 @@ part of merge
 // If either side has rearranged the steps that both kept, places the others so that the recipe can
 // be cooked in that order, or else adds a clash.
 fn keep_new_order(recipes: Versions<Recipe>, combination: Combination) -> Combination {
+  claim result.clashes.size >= combination.clashes.size
+  claim if result.recipe.steps.all_distinct(it => it.id)
+      and is_merged(recipes, combination.recipe) {
+    is_merged(recipes, result.recipe)
+  } by {
+    merged_in_any_order(recipes, combination.recipe, result.recipe)
+  }
+
   Combination { recipe: combined, clashes } = combination
   ids = recipes.map(recipe => recipe.steps.map(it => it.id))
   kept = Set.of(ids.base).intersection(Set.of(ids.main)).intersection(Set.of(ids.edited))
