@@ -157,6 +157,27 @@ def try_routes(make):
     call("/recipes", 200)
 
 
+def check_new_order():
+    """One cook turns round two dishes, while another puts 98 tangled steps before the second."""
+    card = largest("o")
+    first, last = card["steps"][98:]
+    dishes = [{**it, "takes": it["takes"][:1]} for it in (first, last)]
+    base = {**card, "ingredients": card["ingredients"][98:], "steps": dishes}
+    added = card["steps"][:98]
+    taken = first["takes"][1:] + last["takes"][1:]
+    portions = collections.Counter()
+    for it in taken:
+        portions[it["from"]] += number(it["portion"])
+    takes = last["takes"][:1] + [{"from": source, "portion": str(part)} for source, part in portions.items()]
+    longer = {**card, "steps": [dishes[0]] + added + [{**last, "takes": takes}]}
+
+    path = "/recipes/" + call("/recipes", 201, base)["id"]
+    call(f"{path}/edits", 200, {"base": 1, "recipe": {**base, "steps": dishes[::-1]}})
+    merged = call(f"{path}/edits", 200, {"base": 1, "recipe": longer})["recipe"]["steps"]
+    assert [it["id"] for it in merged if it["id"] in (first["id"], last["id"])] == [last["id"], first["id"]]
+    assert len(merged) == 100
+
+
 server = subprocess.Popen(
     [os.environ["PROGRAM"]], env={**os.environ, "HOUSEHOLD_CODE": CODE}, stdout=subprocess.PIPE
 )
@@ -166,6 +187,7 @@ try:
     try_routes(largest)
     try_routes(lambda tag: with_extras(tag, width=8))
     try_routes(lambda tag: with_extras(tag, width=50))
+    check_new_order()
     # At pot 1, the first two leave half a gram over in every step.
     check_rounding(10, "999999950")
     check_rounding(100, "999999995")
