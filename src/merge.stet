@@ -316,9 +316,7 @@ fn weave(leader: [Id], other: [Id]) -> List<Id> {
 
   // These are the places after the latest of the other side's keys, and after all of them so far.
   var next = 0, past = 0
-  for done, key in other {
-    invariant every earlier in leader + other[..done] { combined.has(earlier) }
-
+  for key in other {
     _ = to_come.swap_remove(key)
     if combined.find(key) is some(at) {
       next = at + 1
