@@ -866,6 +866,17 @@ test "a variation stays open if accepting it would undo a move" with scenarios {
   })
 }
 
+test "a move that clashed is kept, if it's accepted once nothing is in its way" with scenarios {
+  moved = pepper_soup_after(boil_first)
+  with_server(() => {
+    kitchen = Kitchen.of(pepper_soup())
+    saved = kitchen.send_both(pepper_soup_after(boil_half_of_fry), moved)
+    expect saved.status() == 202
+      and kitchen.send(kitchen.ada, pepper_soup(), base: 2).status() == 200
+    expect kitchen.accept(saved).status() == 200 and kitchen.is_at(4, moved)
+  })
+}
+
 fn with_pepper(amount: Str, name: Str, unit: Str = "") -> Recipe {
   pepper_soup_after(it => it.ingredients[1] = Ingredient {
     id: "pepper",

@@ -848,6 +848,20 @@ test "a cook's new order is in the main recipe, and it's a clash just if no orde
   }
 }
 
+test "a variation's new order is kept, once the main recipe's steps no longer wait" (seed: u64) {
+  var rng = random.new(seed)
+  for _ in 0..20 {
+    menus = two_menus(edit rng)
+    recipes = menus.map(it => it.recipe())
+    (combined, problems) = outcome(recipes)
+    if problems.is_empty() { continue }
+
+    since = Menu { ids: menus.main.ids }.recipe()
+    accepted = into_main(Versions { base: recipes.main, main: since, edited: combined })
+    expect has_order(accepted.recipe, new_order(menus.edited, menus.base, menus.main))
+  }
+}
+
 fn menu(ids: Str, waits: List<(Text, Text)> = []) -> Recipe {
   Menu { ids: ids.words().map<Text>(id => id), waits }.recipe()
 }
