@@ -1,5 +1,8 @@
 # Notes
 
+## Open questions
+- **Should the keeper be refused if `combined` can't be cooked in its order?** The ticket on merges only covers what has changed since a variation was saved. So accepting with `{}` gets 200, and the steps are sorted as any edit's are. A move that clashed, and is still impossible, is then dropped. So is a move in a variation that was saved before that ticket, if its `combined` has a step ahead of the added one that it takes. In both cases the keeper can send a mended copy instead.
+
 ## Rules that must always hold
 1. In the main recipe, nothing is left unused or used twice: the portions taken from each ingredient, and from each result or extra that isn't served or discarded, add up to exactly the whole. Nothing takes from one that is. A step's extras hold only what it took, and no more than all of it. On the printed page too, what the steps measure out adds up to the list of ingredients.
 2. No step in the main recipe uses something that hasn't been made yet, extras included.
@@ -26,12 +29,12 @@
 - Two added ingredients also count as having the same name if they differ only in spaces at either end, or in how a phone encodes an accent. The accents themselves count, so "ẹja" isn't "eja".
 - If one cook adds something to a list that the other has rearranged, it keeps its place between what came before it and what came after. If the new order has no such place, it follows the thing that was just before it.
 - The steps that both cooks kept stay in the order of the one who rearranged them. An added step is brought forward if that order needs it, and no further. If no workable order will do, it's a clash that has no `about`, and `combined` has the order of the variation's cook. That's so for a circle that two edits make together too, but an edit's own circle is only `circular`.
-- An edit's steps are put in a workable order before it's merged, so a move that can't be cooked counts only as the order that this gives. That goes for a variation's `combined` too, when it's accepted. They're merged as written if that avoids a clash, or if some of them form a circle.
+- An edit's steps are put in a workable order before it's merged, so a move that can't be cooked counts only as the order that this gives. A step doesn't wait for what the main recipe has since stopped it taking. They're merged as written if that avoids a clash, or if some of them form a circle.
 - Only the combination has to balance. An edit that's unbalanced by itself is merged if the main recipe has since made up for it, as when it drops a portion of an ingredient that's been removed. Otherwise it becomes a variation.
 - A new recipe that doesn't balance has no main recipe to vary, so it's refused.
 - An edit that changes nothing adds no revision.
 - A variation that its cook didn't name is called, for example, "bola's variation 2". Names needn't be unique.
-- Where a variation clashes, `combined` has its cook's side. Its `problems` are those from when it was saved.
+- Where a variation clashes, `combined` has its cook's side, except that it keeps both cooks' added ingredients under different ids. Its `problems` are those from when it was saved.
 - Accepting a variation merges it with whatever has changed since. If that fails, it stays open. A decided variation can still be read.
 - The history names the keeper for an accepted variation, and its cook is named only on the variation. The keeper's mended copy can be any recipe, and isn't compared with what the cook sent.
 - Steps keep the cook's order, except that each waits until what it takes has been made.

@@ -874,6 +874,12 @@ test "only what a moved step waits for is brought forward" {
   expect step_ids(merged).join(" ") == "soak wash b x a c y"
 }
 
+test "a move that can't be cooked is no clash when another cook puts a step in between" {
+  (base, edited) = (menu("a b", [("a", "b")]), menu("b a", [("a", "b")]))
+  main = menu("a x b", [("a", "x"), ("x", "b")])
+  expect into_main(Versions { base, main, edited }).recipe == main
+}
+
 test "two new orders are one clash, though neither can be cooked with the other's edit" {
   (main, edited) = (menu("b a c", [("b", "a")]), menu("a c b"))
   expect outcome(Versions { base: menu("a b c"), main, edited }).1.map(it => it.message)
