@@ -54,7 +54,7 @@ Edits are matched by id, and both cooks' changes are kept. Where they *clash*, t
 - **One thing added twice.** If each cook adds an ingredient whose id the other doesn't have, and the two have the same name apart from capitals, it's a clash about the later edit's one. `combined` keeps both here too. One cook may still list a name twice. **Only the names are compared, so "salt" and "sea salt" still both go in.**
 - **Removing an extra that the other cook moves** to another step under the same id. The clash is about the extra, and `combined` has the side of the variation's cook.
 
-Accepting a variation follows the same rules for whatever has changed since it was saved. If that clashes, it gets 409 and stays open.
+Accepting a variation follows the same rules for whatever has changed since it was saved. If that clashes, it gets 409 and stays open. Its steps are put in a workable order as any edit's are, so to keep a move that's still impossible, the keeper has to mend what's in its way.
 
 ## A step that makes several things
 List a step's *extras* in `also_makes`. Here the meat is lifted out, the bones are thrown away, and the rest is stock.
@@ -114,7 +114,7 @@ A *card* is a recipe for one `pot`, as above. Numbers are exact, and are sent as
 **Proved of the calculations,** whenever they give an answer. That each route hands them the right recipe and pot, and saves or shows their answer, is only tested.
 - **Scaling is exact.** A card that's accepted has each amount divided by its pot, so a double pot's is halved. A card that's shown has each multiplied. Scaling changes nothing else.
 - **If the steps have a workable order, one is found.** No step is lost, added or changed, and a step is only put off while it waits for something that it takes.
-- **A merge keeps both cooks' changes, and makes up none.** That covers the title, each field of every ingredient, step, extra, portion and hold, and whatever was added or removed, but not the order of a list. For an accepted variation, this relies on its steps having different ids, which is only tested.
+- **A merge keeps both cooks' changes, and makes up none.** That covers the title, each field of every ingredient, step, extra, portion and hold, and whatever was added or removed, but not the order of a list. For an accepted variation, this and the next three rely on its steps having different ids, which is only tested.
 - **A merged ingredient has a name, amount and unit that one cook had together.** That a variation's `combined` does too is only tested.
 - **Two cooks' substitutes aren't both merged in.** If both removed the same ingredient, then one of them had every ingredient of the merged recipe, going by ids.
 - **An extra that either cook removed is in no step of the merged recipe.**
