@@ -780,7 +780,9 @@ data Menu { ids: List<Text>, waits: List<(Text, Text)> = [] }
 fn Menu.recipe(self) -> Recipe {
   steps = @ids.map(id => {
     var made = step(id, "raw-{id}", served: true)
-    for (earlier, later) in @waits {
+
+    // Adding the same portions in different orders would be a clash of its own.
+    for (earlier, later) in @waits.sorted() {
       if earlier == id {
         made.also_makes.push(extra("{id}-for-{later}", "raw-{id}:1/10"))
       }
