@@ -1,8 +1,5 @@
 # Notes
 
-## Open questions
-- **Should the keeper be refused if `combined` can't be cooked in its order?** The ticket on merges only covers what has changed since a variation was saved. So accepting with `{}` gets 200, and the steps are sorted as any edit's are. A move that clashed, and is still impossible, is then dropped. So is a move in a variation that was saved before that ticket, if its `combined` has a step ahead of the added one that it takes. In both cases the keeper can send a mended copy instead.
-
 ## Rules that must always hold
 1. In the main recipe, nothing is left unused or used twice: the portions taken from each ingredient, and from each result or extra that isn't served or discarded, add up to exactly the whole. Nothing takes from one that is. A step's extras hold only what it took, and no more than all of it. On the printed page too, what the steps measure out adds up to the list of ingredients.
 2. No step in the main recipe uses something that hasn't been made yet, extras included.
@@ -35,6 +32,7 @@
 - An edit that changes nothing adds no revision.
 - A variation that its cook didn't name is called, for example, "bola's variation 2". Names needn't be unique.
 - Where a variation clashes, `combined` has its cook's side, except that it keeps both cooks' added ingredients under different ids. Its `problems` are those from when it was saved.
+- A keeper who accepts with `{}` has any clash in front of them, so they get 200 even if `combined` can't be cooked in its order. Its steps are sorted as any edit's are, however old the variation is.
 - Accepting a variation merges it with whatever has changed since. If that fails, it stays open. A decided variation can still be read.
 - The history names the keeper for an accepted variation, and its cook is named only on the variation. The keeper's mended copy can be any recipe, and isn't compared with what the cook sent.
 - Steps keep the cook's order, except that each waits until what it takes has been made.
