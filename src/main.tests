@@ -7,8 +7,8 @@ import server/scenarios { Reply, TestClient, anonymous, as_user, kill, start }
 import ./card { Card }
 import ./recipe { Ingredient, Recipe, Step }
 import ./samples {
-  egusi, extra, ingredient, meat_soup, meat_soup_after, number, pepper_soup, pepper_soup_after,
-  step, takes,
+  changed, egusi, extra, ingredient, meat_soup, meat_soup_after, number, pepper_soup,
+  pepper_soup_after, plain_soup, step, takes,
 }
 
 fn with_server(scenario: fn()) {
@@ -740,6 +740,10 @@ fn Kitchen.send(self, cook: TestClient, edited: Recipe, base: Int = 1, pot: Str 
   cook.post("{@path}/edits", sent.finish())
 }
 
+fn Kitchen.path_of(self, variation: Reply) -> Text {
+  "{@path}/variations/{variation.text_at("id")}"
+}
+
 // Both cooks edit revision 1, and the first is merged. Returns the reply to the later one.
 fn Kitchen.send_both(self, first: Recipe, later: Recipe) -> Reply {
   expect @send(@bola, first).status() == 200
@@ -747,7 +751,7 @@ fn Kitchen.send_both(self, first: Recipe, later: Recipe) -> Reply {
 }
 
 fn Kitchen.accept(self, variation: Reply) -> Reply {
-  @ada.post("{@path}/variations/{variation.text_at("id")}/accept", `{}`)
+  @ada.post("{@path_of(variation)}/accept", `{}`)
 }
 
 fn Kitchen.is_at(self, revision: Int, main: Recipe) -> Bool {
@@ -1035,6 +1039,121 @@ test "a variation stays open if accepting it would undo the removal of an extra"
   (waiting, since) = each((removed, moved), (moved, removed))
   with_server(() => {
     expect problems_in(refused_after(with_fat(1, "beef"), waiting, since)) == ["clash fat"]
+  })
+}
+
+test "a keeper may accept a move that's still impossible, and its steps are sorted" with scenarios {
+  halved = changed(plain_soup(), boil_half_of_fry)
+  with_server(() => {
+    kitchen = Kitchen.of(plain_soup())
+    saved = kitchen.send_both(halved, changed(plain_soup(), boil_first))
+    expect saved.status() == 202 and kinds_in(saved) == ["clash"]
+
+    accepted = kitchen.accept(saved)
+    expect accepted.status() == 200 and steps_in(accepted) == "fry boil soup"
+    expect kitchen.is_at(2, halved)
+    expect kitchen.ada.get(kitchen.path_of(saved)).int_at("accepted_in") == 2
+  })
+}
+
+test "a move that can't be cooked is saved as the workable order that it gives" with scenarios {
+  with_eba = changed(plain_soup(), it => {
+    it.ingredients.push(ingredient("garri", "2", "cups"))
+    it.steps.push(step("eba", "garri", served: true))
+  })
+
+  var dragged = copy with_eba
+  boil = dragged.steps.remove(1)
+  dragged.steps.push(boil)
+  with_server(() => {
+    kitchen = Kitchen.of(with_eba)
+    merged = kitchen.send(kitchen.bola, dragged)
+    expect merged.status() == 200 and merged.int_at("revision") == 2
+    expect steps_in(merged) == "fry eba boil soup"
+  })
+}
+
+test "a circle that two edits make together is a clash too, and can't be accepted" with scenarios {
+  halved = changed(plain_soup(), boil_half_of_fry)
+  turned_round = changed(plain_soup(), it => {
+    it.steps[0].takes += takes("boil:1/2")
+    it.steps[2].takes = takes("fry boil:1/2")
+    boil_first(edit it)
+  })
+
+  with_server(() => {
+    kitchen = Kitchen.of(plain_soup())
+    saved = kitchen.send_both(halved, turned_round)
+    expect saved.status() == 202 and kinds_in(saved) == ["clash", "circular"]
+    expect steps_in(saved, "combined.recipe") == "boil fry soup"
+    expect kitchen.accept(saved).status() == 409 and kitchen.is_at(2, halved)
+  })
+}
+
+test "once the main recipe has moved on, the keeper mends a copy of the latest card"
+    with scenarios {
+  with_server(() => {
+    kitchen = Kitchen.of(plain_soup())
+    expect kitchen.send(kitchen.ada, plain_soup("600")).status() == 200
+    saved = kitchen.send(kitchen.bola, plain_soup("700"))
+    expect saved.status() == 202
+    expect kitchen.send(kitchen.chidi, plain_soup("650", onions: "3"), base: 2).status() == 200
+
+    refused = kitchen.accept(saved)
+    expect refused.status() == 409 and problems_in(refused) == ["clash beef"]
+
+    var latest = card_in(kitchen.ada.get(kitchen.path), "recipe")
+    latest.ingredients[1].amount = number("700")
+    body = json.object().object("mended", json.object().put("base", 3).put("recipe", latest))
+    expect kitchen.ada.post("{kitchen.path_of(saved)}/accept", body.finish()).status() == 200
+    expect kitchen.is_at(4, plain_soup("700", onions: "3"))
+  })
+}
+
+test "a retried edit undoes a later change just if it has no idempotency key" with scenarios {
+  (has_key, revision, beef) = each((true, 3, "500"), (false, 4, "600"))
+  with_server(() => {
+    kitchen = Kitchen.of(plain_soup())
+    phone = if has_key { kitchen.bola.with_header("idempotency-key", "k") } else { kitchen.bola }
+    expect kitchen.send(phone, plain_soup("600")).status() == 200
+    expect kitchen.send(kitchen.ada, plain_soup("500"), base: 2).status() == 200
+    expect kitchen.send(phone, plain_soup("600")).status() == 200
+    expect kitchen.is_at(revision, plain_soup(beef))
+  })
+}
+
+test "a variation with no name is numbered among all of its recipe's" with scenarios {
+  with_server(() => {
+    kitchen = Kitchen.of(plain_soup())
+    expect kitchen.send(kitchen.ada, plain_soup("600")).status() == 200
+    sent =
+      edit_of(kitchen.chidi, kitchen.path, 1, "1", it => it.ingredients[1].amount = number("700"))
+    named =
+      kitchen.chidi.post("{kitchen.path}/edits", sent.replace(`"base"`, `"name":"Sunday","base"`))
+    expect named.text_at("name") == "Sunday"
+    expect kitchen.send(kitchen.bola, plain_soup("800")).text_at("name") == "bola's variation 2"
+  })
+}
+
+fn revisions_in(page: Reply) -> List<(Int, Text)> {
+  List.filled_by(page.int_at("revisions.size"), at => {
+    (page.int_at("revisions.{at}.revision"), page.text_at("revisions.{at}.by"))
+  })
+}
+
+test "a long history is listed in pages, newest first" with scenarios {
+  with_server(() => {
+    kitchen = Kitchen.of(plain_soup())
+    for base in 1..=51 {
+      expect kitchen.send(kitchen.bola, plain_soup("{500 + base}"), base).status() == 200
+    }
+
+    first = kitchen.ada.get("{kitchen.path}/revisions")
+    expect revisions_in(first) == List.filled_by<(Int, Text)>(50, at => (52 - at, "bola"))
+
+    rest = kitchen.ada.get("{kitchen.path}/revisions?from={first.text_at("next")}")
+    expect revisions_in(rest) == [(2, "bola"), (1, "ada")]
+    expect json.parse(rest.body).at("next").opt_text() is none
   })
 }
 

@@ -25,6 +25,11 @@ pub fn extra(id: Str, list: Str, fate: Fate = :used) -> Extra {
   Extra { id, makes: id, fate, holds: takes(list) }
 }
 
+pub fn changed(take start: Recipe, change: fn(edit Recipe)) -> Recipe {
+  change(edit start)
+  start
+}
+
 // The onions and the stock are each split between two steps.
 pub fn egusi() -> Recipe {
   Recipe {
@@ -98,6 +103,15 @@ pub fn pepper_soup_after(change: fn(edit Recipe)) -> Recipe {
   var changed = pepper_soup()
   change(edit changed)
   changed
+}
+
+// The same steps, with no pepper.
+pub fn plain_soup(beef: Str = "500", onions: Str = "2") -> Recipe {
+  Recipe {
+    title: "Plain soup",
+    ingredients: [ingredient("onions", onions), ingredient("beef", beef, "g")],
+    steps: [step("fry", "onions"), step("boil", "beef"), step("soup", "fry boil", served: true)],
+  }
 }
 
 pub type StepCount = Int where 1 <= it <= 40
