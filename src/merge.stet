@@ -24,7 +24,7 @@ pub fn into_main(recipes: Versions<Recipe>) -> Workable {
     is_merged(recipes, result.recipe)
   }
 
-  Combination { recipe: combined, clashes } = combine_in_either_order(recipes)
+  Combination { recipe: combined, clashes } = combine_in_best_order(recipes)
   next = Workable.of(combined) catch e {
     fail Unmerged { combined, problems: clashes + e.problems }
   }
