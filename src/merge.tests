@@ -882,6 +882,16 @@ test "a move that can't be cooked is no clash when another cook puts a step in b
   expect into_main(Versions { base, main, edited }).recipe == main
 }
 
+test "a variation has its cook's move, if the main recipe has taken away what was in its way" {
+  base = menu("a b c", [("a", "c")])
+  main = Recipe { ..menu("a b c"), title: "Monday's" }
+  edited = Recipe { ..menu("c b a", [("a", "c")]), title: "Friday's" }
+
+  // Sorting by all that the edit takes would give "b a c", with no more clashes than this.
+  (combined, problems) = outcome(Versions { base, main, edited })
+  expect problems.size == 1 and step_ids(combined).join(" ") == "c b a"
+}
+
 test "two new orders are one clash, though neither can be cooked with the other's edit" {
   (main, edited) = (menu("b a c", [("b", "a")]), menu("a c b"))
   expect outcome(Versions { base: menu("a b c"), main, edited }).1.map(it => it.message)
