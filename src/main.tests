@@ -5,6 +5,11 @@ import server/access_test { Customer }
 import server/request_search
 import server/scenarios { Reply, TestClient, anonymous, as_user, kill, start }
 import ./card { Card }
+import ./api {
+  add_recipe, add_variation, card_json, card_in, edit_body, edit_of, ingredients_in, join, Kitchen,
+  log_in, mended, mended_body, move_onions_to_paste, move_onions_to_soup, problems_in, send_edit,
+  sign_up, steps_in, variation_path,
+}
 import ./recipe { Ingredient, Recipe, Step }
 import ./samples {
   changed, egusi, extra, ingredient, meat_soup, meat_soup_after, number, pepper_soup,
@@ -13,18 +18,6 @@ import ./samples {
 
 fn with_server(scenario: fn()) {
   scenarios.run(main, settings: ["HOUSEHOLD_CODE=pepper-and-crayfish"], scenario)
-}
-
-fn join(name: Str, code: Str, from: TestClient = TestClient {}) -> Reply {
-  body = json.object().put("name", name).put("password", "{name} password").put("code", code)
-  from.post("/join", body.finish())
-}
-
-fn sign_up(name: Str) -> TestClient { as_user(name).with_login(join(name, "pepper-and-crayfish")) }
-
-fn log_in(name: Str) -> TestClient {
-  as_user(name)
-    .with_login(anonymous().post("/login", "name={name}&password={name}+password", :form))
 }
 
 test "only someone with the household's code can join, and guessing is limited" with scenarios {
@@ -55,23 +48,16 @@ test "behind a proxy, a stranger's guesses don't keep a cook from joining" with 
   })
 }
 
-fn card(written: Recipe, pot: Str = "1") -> Text { json.encode(Card.of(written, number(pot))) }
-
-// Adds the sample recipe, and returns its path.
-fn add_egusi(keeper: TestClient) -> Text {
-  "/recipes/{keeper.post("/recipes", card(egusi())).text_at("id")}"
-}
-
 test "a recipe is saved once for each idempotency key, and survives a crash" with scenarios {
   with_server(() => {
     ada = sign_up("ada").with_header("idempotency-key", "k")
-    path = add_egusi(ada)
+    path = add_recipe(ada, egusi())
 
     kill()
     start([])
-    expect add_egusi(ada) == path
+    expect add_recipe(ada, egusi()) == path
     expect ada.get(path).text_at("keeper") == "ada"
-    expect ada.get(path).json_at("recipe") == card(egusi())
+    expect ada.get(path).json_at("recipe") == card_json(egusi())
     expect ada.get("/recipes/okra").status() == 404
   })
 }
@@ -79,7 +65,7 @@ test "a recipe is saved once for each idempotency key, and survives a crash" wit
 test "a recipe that's written for one pot is read for any other" with scenarios {
   with_server(() => {
     (ada, bola) = (sign_up("ada"), sign_up("bola"))
-    added = ada.post("/recipes", card(egusi(), pot: "2"))
+    added = ada.post("/recipes", card_json(egusi(), pot: "2"))
     expect added.status() == 201 and added.text_at("recipe.ingredients.0.amount") == "1000"
 
     path = "/recipes/{added.text_at("id")}"
@@ -95,10 +81,10 @@ test "a new recipe is put in order, and refused if it doesn't balance" with scen
     ada = sign_up("ada")
     var written = egusi()
     written.steps.reverse()
-    expect ada.post("/recipes", card(written)).json_at("recipe") == card(egusi())
+    expect ada.post("/recipes", card_json(written)).json_at("recipe") == card_json(egusi())
 
     written.ingredients.push(ingredient("salt", "1"))
-    refused = ada.post("/recipes", card(written))
+    refused = ada.post("/recipes", card_json(written))
     expect refused.status() == 422 and refused.text_at("error") == "unworkable"
     expect refused.text_at("problems.0.kind") == "left_over"
     expect refused.text_at("problems.0.about") == "salt"
@@ -108,7 +94,7 @@ test "a new recipe is put in order, and refused if it doesn't balance" with scen
 test "a trace says where each portion goes" with scenarios {
   with_server(() => {
     ada = sign_up("ada")
-    path = add_egusi(ada)
+    path = add_recipe(ada, egusi())
     beef = ada.get("{path}/trace/beef?pot=2")
     expect beef.json_at("moves.1")
       == `{"from":"stock","to":"paste","portion":"1/2","share":"1/2","amount":"500"}`
@@ -120,7 +106,7 @@ test "a trace says where each portion goes" with scenarios {
 test "recipes are listed in pages, and each has its history" with scenarios {
   with_server(() => {
     ada = sign_up("ada")
-    paths = List.filled_by(51, _ => add_egusi(ada))
+    paths = List.filled_by(51, _ => add_recipe(ada, egusi()))
     first = ada.get("/recipes")
     expect first.int_at("recipes.size") == 50 and first.text_at("recipes.0.title") == "Egusi soup"
     expect ada.get("/recipes?from={first.text_at("next")}").int_at("recipes.size") == 1
@@ -133,37 +119,17 @@ test "recipes are listed in pages, and each has its history" with scenarios {
   })
 }
 
-fn card_in(reply: Reply, field: Str) -> Card {
-  json.try_decode<Card>(reply.json_at(field)) else panic("the server sent a bad card")
-}
-
-// What a phone sends after it reads revision `base` for this pot, and its cook changes the card.
-fn edit_of(cook: TestClient, path: Str, base: Int, pot: Str, change: fn(edit Card)) -> Text {
-  var read = card_in(cook.get("{path}?revision={base}&pot={pot}"), "recipe")
-  change(edit read)
-  json.object().put("base", base).put("recipe", read).finish()
-}
-
-// Sends an edit that began from the first revision.
-fn send_edit(cook: TestClient, path: Str, pot: Str, change: fn(edit Card)) -> Reply {
-  cook.post("{path}/edits", edit_of(cook, path, 1, pot, change))
-}
-
-fn amounts(cook: TestClient, path: Str) -> List<Text> {
-  card_in(cook.get(path), "recipe").ingredients.map(it => "{it.amount}")
-}
-
 test "edits at different pot sizes are scaled, and then merged" with scenarios {
   with_server(() => {
     (ada, bola) = (sign_up("ada"), sign_up("bola"))
-    path = add_egusi(ada)
+    path = add_recipe(ada, egusi())
     expect send_edit(ada, path, "1/3", it => it.ingredients[0].amount = number("200")).status()
       == 200
 
     merged = send_edit(bola, path, "2", it => it.ingredients[1].amount = number("9"))
     expect merged.status() == 200 and merged.int_at("revision") == 3
     expect merged.text_at("recipe.ingredients.0.amount") == "1200"
-    expect amounts(ada, path) == ["600", "4 1/2", "1 1/2"]
+    expect ingredients_in(ada.get(path)) == ["beef 600", "onions 4 1/2", "egusi 1 1/2"]
     expect ada.get("{path}/revisions").text_at("revisions.0.by") == "bola"
 
     // The same change, made to another pot, is no clash and no new revision.
@@ -176,7 +142,7 @@ test "instructions and traces are of the revision that's asked for, or else the 
     with scenarios {
   with_server(() => {
     ada = sign_up("ada")
-    path = add_egusi(ada)
+    path = add_recipe(ada, egusi())
     _ = send_edit(ada, path, "1", it => it.ingredients[0].amount = number("700"))
     for (query, grams) in [("pot=2", "1400"), ("pot=2&revision=1", "1000")] {
       expect ada.get("{path}/instructions?{query}").body.contains("- {grams} g beef\n")
@@ -188,7 +154,7 @@ test "instructions and traces are of the revision that's asked for, or else the 
 test "an edit needs a recipe and a revision that exist" with scenarios {
   with_server(() => {
     ada = sign_up("ada")
-    path = add_egusi(ada)
+    path = add_recipe(ada, egusi())
     sent = edit_of(ada, path, 1, "1", it => it.title = "Stew")
     expect ada.post("/recipes/okra/edits", sent).status() == 404
     for base in [0, 2] {
@@ -198,21 +164,10 @@ test "an edit needs a recipe and a revision that exist" with scenarios {
   })
 }
 
-// Each of these balances by itself. Together they use a third of the onions twice.
-fn move_onions_to_paste(edit sent: Card) {
-  sent.steps[0].takes = takes("beef")
-  sent.steps[1].takes = takes("egusi onions stock:1/2")
-}
-
-fn move_onions_to_soup(edit sent: Card) {
-  sent.steps[0].takes = takes("beef")
-  sent.steps[2].takes += takes("onions:1/3")
-}
-
 test "of two edits at once that don't balance together, just one is merged" with scenarios {
   with_server(() => {
     cooks = [sign_up("ada"), sign_up("bola")]
-    path = add_egusi(cooks[0])
+    path = add_recipe(cooks[0], egusi())
     sent = [
       edit_of(cooks[0], path, 1, "1", move_onions_to_paste),
       edit_of(cooks[1], path, 1, "2", move_onions_to_soup),
@@ -226,18 +181,10 @@ test "of two edits at once that don't balance together, just one is merged" with
   })
 }
 
-// Sends two edits that don't balance together, and returns the path of the second's variation.
-fn add_variation(cook: TestClient, path: Str) -> Text {
-  expect send_edit(cook, path, "1", move_onions_to_paste).status() == 200
-  saved = send_edit(cook, path, "2", move_onions_to_soup)
-  expect saved.status() == 202
-  "{path}/variations/{saved.text_at("id")}"
-}
-
 test "an unbalanced combination is saved as a named variation" with scenarios {
   with_server(() => {
     (ada, bola) = (sign_up("ada"), sign_up("bola"))
-    path = add_egusi(ada)
+    path = add_recipe(ada, egusi())
     variation = ada.get(add_variation(bola, path))
     expect variation.text_at("name") == "bola's variation 1" and variation.text_at("by") == "bola"
     expect variation.int_at("problems.size") == 1
@@ -263,7 +210,7 @@ test "an edit that's unbalanced by itself is merged just if the combination bala
     var with_ugu = egusi()
     with_ugu.ingredients.push(ingredient("ugu", "1"))
     with_ugu.steps[2].takes += takes("ugu")
-    path = "/recipes/{ada.post("/recipes", card(with_ugu)).text_at("id")}"
+    path = add_recipe(ada, with_ugu)
     no_portion = edit_of(bola, path, 1, "2", it => {
       it.steps[2].takes = takes("paste stock:1/2")
       it.title = "Plain egusi"
@@ -272,12 +219,12 @@ test "an edit that's unbalanced by itself is merged just if the combination bala
     saved = bola.post("{path}/edits", no_portion)
     expect saved.status() == 202 and saved.text_at("problems.0.kind") == "left_over"
     expect saved.text_at("problems.0.about") == "ugu"
-    expect ada.get(path).json_at("recipe") == card(with_ugu)
+    expect ada.get(path).json_at("recipe") == card_json(with_ugu)
 
     // Once Ada has removed the ugu, the same edit leaves nothing over.
     expect send_edit(ada, path, "1", it => it = Card.of(egusi(), it.pot)).status() == 200
     expect bola.post("{path}/edits", no_portion).status() == 200
-    expect ada.get(path).json_at("recipe") == card(Recipe { ..egusi(), title: "Plain egusi" })
+    expect ada.get(path).json_at("recipe") == card_json(Recipe { ..egusi(), title: "Plain egusi" })
     expect ada.get("{path}/variations").int_at("variations.size") == 1
   })
 }
@@ -286,36 +233,27 @@ test "a clash becomes a variation though it balances, and none of its edit is me
     with scenarios {
   with_server(() => {
     (ada, bola) = (sign_up("ada"), sign_up("bola"))
-    path = add_egusi(ada)
+    path = add_recipe(ada, egusi())
     _ = send_edit(ada, path, "1", it => it.ingredients[1].amount = number("4"))
 
     // Four onions in a double pot are two in a single one, so this isn't Ada's change.
-    sent = edit_of(bola, path, 1, "2", it => {
+    sent = edit_of(bola, path, 1, "2", name: "Ẹ̀gúsí for Sunday", it => {
       it.ingredients[0].amount = number("1500")
       it.ingredients[1].amount = number("4")
     })
 
-    saved = bola.post("{path}/edits", sent.replace(`"base"`, `"name":"Ẹ̀gúsí for Sunday","base"`))
+    saved = bola.post("{path}/edits", sent)
     expect saved.status() == 202 and saved.text_at("problems.0.kind") == "clash"
-    expect amounts(ada, path) == ["500", "4", "1 1/2"]
+    expect ingredients_in(ada.get(path)) == ["beef 500", "onions 4", "egusi 1 1/2"]
     expect ada.get("{path}/variations").text_at("variations.0.name") == "Ẹ̀gúsí for Sunday"
   })
-}
-
-// The body with which a keeper accepts `add_variation`'s combination, after mending it.
-fn mended(keeper: TestClient, variation: Str) -> Text {
-  shown = keeper.get("{variation}?pot=2")
-  var combined = card_in(shown, "combined.recipe")
-  combined.steps[1].takes = takes("egusi onions:2/3 stock:1/2")
-  sent = json.object().put("base", shown.int_at("combined.base")).put("recipe", combined)
-  json.object().object("mended", sent).finish()
 }
 
 test "the keeper mends and accepts a variation, and what was merged meanwhile stays"
     with scenarios {
   with_server(() => {
     (ada, bola) = (sign_up("ada"), sign_up("bola"))
-    path = add_egusi(ada)
+    path = add_recipe(ada, egusi())
     variation = add_variation(bola, path)
     unmended = ada.post("{variation}/accept", `{}`)
     expect unmended.status() == 409 and unmended.text_at("problems.0.kind") == "overused"
@@ -325,7 +263,7 @@ test "the keeper mends and accepts a variation, and what was merged meanwhile st
     _ = send_edit(bola, path, "1", it => it.ingredients[0].amount = number("700"))
     expect bola.post("{variation}/accept", body).status() == 403
     expect ada.post("{variation}/accept", body).int_at("revision") == 4
-    expect amounts(bola, path) == ["700", "3", "1 1/2"]
+    expect ingredients_in(bola.get(path)) == ["beef 700", "onions 3", "egusi 1 1/2"]
     expect card_in(bola.get(path), "recipe").steps[2].takes == takes("paste stock:1/2 onions:1/3")
 
     decided = bola.get(variation)
@@ -338,7 +276,7 @@ test "the keeper mends and accepts a variation, and what was merged meanwhile st
 test "a refusal names the field as it is in the request" with scenarios {
   with_server(() => {
     ada = sign_up("ada")
-    path = add_egusi(ada)
+    path = add_recipe(ada, egusi())
     huge = send_edit(ada, path, "1", it => it.ingredients[0].amount = number("2000000000"))
     expect huge.text_at("field") == "recipe.ingredients[0].amount"
 
@@ -363,10 +301,10 @@ fn value_at(body: Str, field: Str) -> Text {
 test "on each route that takes a card, a refusal's field leads to the bad value" with scenarios {
   with_server(() => {
     ada = sign_up("ada")
-    path = add_egusi(ada)
+    path = add_recipe(ada, egusi())
     variation = add_variation(ada, path)
     requests: List<(Text, Text)> = [
-      ("/recipes", card(egusi(), pot: "2")),
+      ("/recipes", card_json(egusi(), pot: "2")),
       ("{path}/edits", edit_of(ada, path, 2, "2", _ => {})),
       ("{variation}/accept", mended(ada, variation)),
     ]
@@ -395,7 +333,7 @@ test "on each route that takes a card, a refusal's field leads to the bad value"
 test "accepting a clash takes its cook's side, but doesn't undo a later change" with scenarios {
   with_server(() => {
     ada = sign_up("ada")
-    path = add_egusi(ada)
+    path = add_recipe(ada, egusi())
     _ = send_edit(ada, path, "1", it => it.title = "Monday's")
     ids = ["Tuesday's", "Friday's"].map(
       title => send_edit(ada, path, "1", it => it.title = title).text_at("id")
@@ -411,7 +349,7 @@ test "a variation in which a step and an ingredient share an id is accepted once
     with scenarios {
   with_server(() => {
     ada = sign_up("ada")
-    path = add_egusi(ada)
+    path = add_recipe(ada, egusi())
     var bought = egusi(), ground = egusi()
     bought.ingredients.push(ingredient("pepper", "1"))
     bought.steps[2].takes += takes("pepper")
@@ -422,19 +360,19 @@ test "a variation in which a step and an ingredient share an id is accepted once
     expect send_edit(ada, path, "1", it => it = Card.of(bought, it.pot)).status() == 200
     saved = send_edit(ada, path, "2", it => it = Card.of(ground, it.pot))
     expect saved.text_at("problems.0.kind") == "repeated_id"
-    accept = "{path}/variations/{saved.text_at("id")}/accept"
+    accept = "{variation_path(path, saved)}/accept"
     expect ada.post(accept, `{}`).text_at("problems.0.kind") == "repeated_id"
 
     undone = edit_of(ada, path, 2, "1", it => it = Card.of(egusi(), it.pot))
     expect ada.post("{path}/edits", undone).status() == 200
-    expect ada.post(accept, `{}`).json_at("recipe") == card(ground)
+    expect ada.post(accept, `{}`).json_at("recipe") == card_json(ground)
   })
 }
 
 test "only a recipe's own keeper rejects its variation, which can still be read" with scenarios {
   with_server(() => {
     (ada, bola) = (sign_up("ada"), sign_up("bola"))
-    (path, bolas_path) = (add_egusi(ada), add_egusi(bola))
+    (path, bolas_path) = (add_recipe(ada, egusi()), add_recipe(bola, egusi()))
     variation = add_variation(bola, path)
     expect bola.post("{variation}/reject", "").status() == 403
     expect bola.post("{variation.replace(path, bolas_path)}/reject", "").status() == 404
@@ -448,7 +386,7 @@ test "only a recipe's own keeper rejects its variation, which can still be read"
 test "the keeper finds each open variation, oldest first, and reads it for any pot" with scenarios {
   with_server(() => {
     ada = sign_up("ada")
-    path = add_egusi(ada)
+    path = add_recipe(ada, egusi())
     sent = edit_of(ada, path, 1, "2", it => it.steps[0].takes = takes("beef"))
     ids = List.filled_by(53, _ => ada.post("{path}/edits", sent).text_at("id"))
     for at in [0, 50] {
@@ -474,7 +412,7 @@ fn listed_ids(page: Reply) -> List<Text> {
 test "when a variation is accepted and rejected at once, just one of those happens" with scenarios {
   with_server(() => {
     ada = sign_up("ada")
-    path = add_egusi(ada)
+    path = add_recipe(ada, egusi())
     variation = add_variation(ada, path)
     calls = [("accept", mended(ada, variation)), ("reject", "")]
     statuses = simulate(only: [], () => {
@@ -487,22 +425,11 @@ test "when a variation is accepted and rejected at once, just one of those happe
   })
 }
 
-// Adds the sample that has extras, and returns its path.
-fn add_meat_soup(keeper: TestClient) -> Text {
-  "/recipes/{keeper.post("/recipes", card(meat_soup())).text_at("id")}"
-}
-
-fn problems_in(reply: Reply) -> List<Text> {
-  List.filled_by(reply.int_at("problems.size"), at => {
-    "{reply.text_at("problems.{at}.kind")} {reply.text_at("problems.{at}.about")}"
-  })
-}
-
 test "a new recipe with extras is put in order, or refused with its one problem" with scenarios {
   with_server(() => {
     ada = sign_up("ada")
-    added = ada.post("/recipes", card(meat_soup_after(it => it.steps.swap(0, 1))))
-    expect added.status() == 201 and added.json_at("recipe") == card(meat_soup())
+    added = ada.post("/recipes", card_json(meat_soup_after(it => it.steps.swap(0, 1))))
+    expect added.status() == 201 and added.json_at("recipe") == card_json(meat_soup())
 
     for (written, problem) in [
       (meat_soup_after(it => it.steps[1].takes[0].portion = number("1/2")), "left_over meat"),
@@ -513,7 +440,7 @@ test "a new recipe with extras is put in order, or refused with its one problem"
         "takes_nothing boil",
       ),
     ] {
-      refused = ada.post("/recipes", card(written))
+      refused = ada.post("/recipes", card_json(written))
       expect refused.status() == 422 and problems_in(refused) == [problem]
     }
   })
@@ -522,21 +449,21 @@ test "a new recipe with extras is put in order, or refused with its one problem"
 test "every trace lists what's discarded" with scenarios {
   with_server(() => {
     ada = sign_up("ada")
-    path = add_meat_soup(ada)
+    path = add_recipe(ada, meat_soup())
     beef = ada.get("{path}/trace/beef?pot=2")
     expect beef.json_at("moves.0")
       == `{"from":"beef","to":"meat","portion":"5/6","share":"5/6","amount":"1000"}`
     expect beef.json_at("discarded")
       == `[{"step":"bones","dish":"bones","share":"1/6","amount":"200"}]`
     expect ada.get("{path}/trace/meat").json_at("discarded") == "[]"
-    expect ada.get("{add_egusi(ada)}/trace/beef").json_at("discarded") == "[]"
+    expect ada.get("{add_recipe(ada, egusi())}/trace/beef").json_at("discarded") == "[]"
   })
 }
 
 test "an edit is refused if an extra repeats an id, or has an unknown fate" with scenarios {
   with_server(() => {
     ada = sign_up("ada")
-    path = add_meat_soup(ada)
+    path = add_recipe(ada, meat_soup())
     repeated = send_edit(ada, path, "1", it => it.steps[0].also_makes[1].id = "oil")
     expect repeated.status() == 400 and repeated.text_at("error") == "repeated_id"
 
@@ -549,7 +476,7 @@ test "an edit is refused if an extra repeats an id, or has an unknown fate" with
 test "two cooks' changes to one extra are both kept, and its holds aren't scaled" with scenarios {
   with_server(() => {
     cooks = [sign_up("ada"), sign_up("bola")]
-    path = add_meat_soup(cooks[0])
+    path = add_recipe(cooks[0], meat_soup())
     sent = [
       edit_of(cooks[0], path, 1, "1", it => it.steps[0].also_makes[0].makes = "soft beef"),
       edit_of(cooks[1], path, 1, "2", it => {
@@ -565,7 +492,7 @@ test "two cooks' changes to one extra are both kept, and its holds aren't scaled
 
     kill()
     start([])
-    expect cooks[0].get("{path}?revision=3").json_at("recipe") == card(meat_soup_after(it => {
+    expect cooks[0].get("{path}?revision=3").json_at("recipe") == card_json(meat_soup_after(it => {
       it.ingredients[0].amount = number("750")
       it.steps[0].also_makes[0].makes = "soft beef"
       it.steps[0].also_makes[0].holds = takes("beef:4/5 onions:1/4")
@@ -577,7 +504,7 @@ test "two cooks' changes to one extra are both kept, and its holds aren't scaled
 test "holds that are too much together become a variation, which the keeper mends" with scenarios {
   with_server(() => {
     (ada, bola) = (sign_up("ada"), sign_up("bola"))
-    path = add_meat_soup(ada)
+    path = add_recipe(ada, meat_soup())
     first = send_edit(ada, path, "1", it => it.steps[0].also_makes[1].holds += takes("onions:1/2"))
     saved =
       send_edit(bola, path, "1", it => it.steps[0].also_makes[0].holds[1].portion = number("3/4"))
@@ -586,8 +513,8 @@ test "holds that are too much together become a variation, which the keeper mend
 
     var combined = card_in(saved, "combined.recipe")
     combined.steps[0].also_makes[0].holds[1].portion = number("1/2")
-    body = json.object().object("mended", json.object().put("base", 2).put("recipe", combined))
-    expect ada.post("{path}/variations/{saved.text_at("id")}/accept", body.finish()).status() == 200
+    expect ada.post("{variation_path(path, saved)}/accept", mended_body(2, combined)).status()
+      == 200
 
     onions = ada.get("{path}/trace/onions")
     expect List.filled_by(onions.int_at("moves.size"), at => onions.text_at("moves.{at}.to"))
@@ -598,7 +525,7 @@ test "holds that are too much together become a variation, which the keeper mend
 test "taking away what another cook's extra now holds becomes a variation" with scenarios {
   with_server(() => {
     (ada, bola) = (sign_up("ada"), sign_up("bola"))
-    path = add_meat_soup(ada)
+    path = add_recipe(ada, meat_soup())
     first = send_edit(ada, path, "1", it => it.steps[0].also_makes[0].holds += takes("water:1/10"))
     saved = send_edit(bola, path, "1", it => {
       it.steps[0].takes = takes("beef onions:1/2")
@@ -610,9 +537,9 @@ test "taking away what another cook's extra now holds becomes a variation" with 
   })
 }
 
-// Adds a recipe whose amounts don't divide evenly, and returns its path.
-fn add_fried_beef(keeper: TestClient) -> Text {
-  written = Recipe {
+// Its amounts don't divide evenly.
+fn fried_beef() -> Recipe {
+  Recipe {
     title: "Egusi soup",
     ingredients: [
       ingredient("beef", "500", "g"),
@@ -629,8 +556,6 @@ fn add_fried_beef(keeper: TestClient) -> Text {
       },
     ],
   }
-
-  "/recipes/{keeper.post("/recipes", card(written)).text_at("id")}"
 }
 
 const two_thirds_page = """
@@ -671,7 +596,7 @@ fn printed(cook: TestClient, path: Str, pot: Str, name: Str) -> List<Text> {
 test "grams and millilitres are printed whole, unless one of them is small" with scenarios {
   with_server(() => {
     ada = sign_up("ada")
-    path = add_fried_beef(ada)
+    path = add_recipe(ada, fried_beef())
     expect ada.get("{path}/instructions?pot=2/3").body == two_thirds_page
     expect printed(ada, path, "1", "oil") == ["200 ml", "67 ml", "133 ml"]
     expect printed(ada, path, "1", "salt") == ["10 g", "3 1/3 g", "6 2/3 g"]
@@ -684,7 +609,7 @@ test "grams and millilitres are printed whole, unless one of them is small" with
 test "each revision's page is rounded by its own amounts" with scenarios {
   with_server(() => {
     ada = sign_up("ada")
-    path = add_fried_beef(ada)
+    path = add_recipe(ada, fried_beef())
     for (base, amount, shown) in [(1, "9 3/4", "9 3/4 g"), (2, "10 1/4", "10 g")] {
       sent = edit_of(ada, path, base, "1", it => it.ingredients[0].amount = number(amount))
       expect ada.post("{path}/edits", sent).status() == 200
@@ -699,7 +624,7 @@ test "a unit that isn't exactly g or ml is printed exactly" with scenarios {
   with_server(() => {
     ada = sign_up("ada")
     for unit in ["grams", "kg", "G"] {
-      path = add_fried_beef(ada)
+      path = add_recipe(ada, fried_beef())
       expect send_edit(ada, path, "1", it => it.ingredients[0].unit = unit).status() == 200
       expect printed(ada, path, "2/3", "beef") == ["333 1/3 {unit}", "333 1/3 {unit}"]
     }
@@ -709,7 +634,7 @@ test "a unit that isn't exactly g or ml is printed exactly" with scenarios {
 test "cards, traces and variations aren't rounded" with scenarios {
   with_server(() => {
     ada = sign_up("ada")
-    path = add_fried_beef(ada)
+    path = add_recipe(ada, fried_beef())
     expect ada.get("{path}?pot=2/3").text_at("recipe.ingredients.0.amount") == "333 1/3"
     same = send_edit(ada, path, "2/3", _ => {})
     expect same.status() == 200 and same.int_at("revision") == 1
@@ -719,53 +644,11 @@ test "cards, traces and variations aren't rounded" with scenarios {
     expect oil.text_at("served.0.amount") == "133 1/3"
 
     saved = send_edit(ada, path, "2/3", it => it.steps[0].takes[1].portion = number("1/4"))
-    variation = ada.get("{path}/variations/{saved.text_at("id")}?pot=2/3")
+    variation = ada.get("{variation_path(path, saved)}?pot=2/3")
     for side in ["sent", "combined"] {
       expect variation.text_at("{side}.recipe.ingredients.0.amount") == "333 1/3"
     }
   })
-}
-
-// A recipe that Ada keeps, and that Bola and Chidi edit.
-data Kitchen { ada: TestClient, bola: TestClient, chidi: TestClient, path: Text }
-
-fn Kitchen.of(first: Recipe) -> Kitchen {
-  ada = sign_up("ada")
-  path = "/recipes/{ada.post("/recipes", card(first)).text_at("id")}"
-  Kitchen { ada, bola: sign_up("bola"), chidi: sign_up("chidi"), path }
-}
-
-fn Kitchen.send(self, cook: TestClient, edited: Recipe, base: Int = 1, pot: Str = "1") -> Reply {
-  sent = json.object().put("base", base).put("recipe", Card.of(edited, number(pot)))
-  cook.post("{@path}/edits", sent.finish())
-}
-
-fn Kitchen.path_of(self, variation: Reply) -> Text {
-  "{@path}/variations/{variation.text_at("id")}"
-}
-
-// Both cooks edit revision 1, and the first is merged. Returns the reply to the later one.
-fn Kitchen.send_both(self, first: Recipe, later: Recipe) -> Reply {
-  expect @send(@bola, first).status() == 200
-  @send(@chidi, later)
-}
-
-fn Kitchen.accept(self, variation: Reply) -> Reply {
-  @ada.post("{@path_of(variation)}/accept", `{}`)
-}
-
-fn Kitchen.is_at(self, revision: Int, main: Recipe) -> Bool {
-  shown = @ada.get(@path)
-  shown.int_at("revision") == revision and shown.json_at("recipe") == card(main)
-}
-
-fn steps_in(reply: Reply, field: Str = "recipe") -> Text {
-  card_in(reply, field).steps.map<Text>(it => it.id).join(" ")
-}
-
-// The kind of each problem, for those that aren't about one id.
-fn kinds_in(reply: Reply) -> List<Text> {
-  List.filled_by(reply.int_at("problems.size"), at => reply.text_at("problems.{at}.kind"))
 }
 
 fn boil_first(edit soup: Recipe) { soup.steps.swap(0, 1) }
@@ -814,7 +697,7 @@ test "a move that another cook's edit makes impossible is a clash" with scenario
   with_server(() => {
     kitchen = Kitchen.of(pepper_soup())
     saved = kitchen.send_both(first, later)
-    expect saved.status() == 202 and kinds_in(saved) == ["clash"]
+    expect saved.status() == 202 and problems_in(saved) == ["clash"]
     expect steps_in(saved, "combined.recipe") == its_order
     expect kitchen.is_at(2, first)
   })
@@ -843,7 +726,7 @@ test "accepting a variation keeps a move, whether that came before or after it w
 
     accepted = kitchen.accept(saved)
     expect accepted.status() == 200 and steps_in(accepted) == "wash boil fry soup"
-    expect amounts(kitchen.ada, kitchen.path) == ["2", "2", "700"]
+    expect ingredients_in(kitchen.ada.get(kitchen.path)) == ["onions 2", "pepper 2", "beef 700"]
   })
 }
 
@@ -866,7 +749,7 @@ test "a variation stays open if accepting it would undo a move" with scenarios {
   (moved, halved) = (pepper_soup_after(boil_first), pepper_soup_after(boil_half_of_fry))
   (waiting, since) = each((moved, halved), (halved, moved))
   with_server(() => {
-    expect kinds_in(refused_after(pepper_soup(), waiting, since)) == ["clash"]
+    expect problems_in(refused_after(pepper_soup(), waiting, since)) == ["clash"]
   })
 }
 
@@ -900,8 +783,8 @@ test "one cook's amount doesn't land on what another has renamed" with scenarios
     expect saved.status() == 202 and problems_in(saved) == ["clash pepper"]
     expect kitchen.is_at(2, first)
 
-    shown = kitchen.ada.get("{kitchen.path}/variations/{saved.text_at("id")}?pot=1")
-    expect shown.json_at("combined.recipe") == card(later)
+    shown = kitchen.ada.get("{variation_path(kitchen.path, saved)}?pot=1")
+    expect shown.json_at("combined.recipe") == card_json(later)
   })
 }
 
@@ -910,7 +793,7 @@ test "a new name is merged with a new amount that its cook has too" with scenari
   (first, later) = each((more, both), (both, more))
   with_server(() => {
     merged = Kitchen.of(pepper_soup()).send_both(first, later)
-    expect merged.status() == 200 and merged.json_at("recipe") == card(both)
+    expect merged.status() == 200 and merged.json_at("recipe") == card_json(both)
   })
 }
 
@@ -936,10 +819,6 @@ fn salted(start: Recipe, id: Str, name: Str) -> Recipe {
   result
 }
 
-fn ingredients_in(reply: Reply) -> List<Text> {
-  card_in(reply, "recipe").ingredients.map(it => "{it.id} {it.amount}").sorted()
-}
-
 test "two substitutes for one ingredient only both go in if the keeper accepts that"
     with scenarios {
   (first, later) = each(("goat", "chicken"), ("chicken", "goat"))
@@ -953,7 +832,7 @@ test "two substitutes for one ingredient only both go in if the keeper accepts t
 
     accepted = kitchen.accept(saved)
     expect accepted.status() == 200
-    expect ingredients_in(accepted) == ["chicken 500", "goat 500", "onions 2", "pepper 2"]
+    expect ingredients_in(accepted).sorted() == ["chicken 500", "goat 500", "onions 2", "pepper 2"]
   })
 }
 
@@ -962,7 +841,7 @@ test "the same substitute is no clash, though one cook adds something else too" 
   (first, later) = each((goat, with_salt), (with_salt, goat))
   with_server(() => {
     merged = Kitchen.of(pepper_soup()).send_both(first, later)
-    expect merged.status() == 200 and merged.json_at("recipe") == card(with_salt)
+    expect merged.status() == 200 and merged.json_at("recipe") == card_json(with_salt)
   })
 }
 
@@ -983,7 +862,7 @@ test "the soup is only salted twice if the keeper accepts that" with scenarios {
     message = saved.text_at("problems.0.message")
     expect message.contains("salt") and message.contains("Salt (iyo)")
     expect kitchen.is_at(2, first)
-    expect ingredients_in(kitchen.accept(saved))
+    expect ingredients_in(kitchen.accept(saved)).sorted()
       == ["beef 500", "iyo 10", "onions 2", "pepper 2", "salt 10"]
   })
 }
@@ -1020,7 +899,7 @@ test "removing an extra clashes with moving it, and the variation has its cook's
     kitchen = Kitchen.of(with_fat(1, "beef"))
     saved = kitchen.send_both(first, later)
     expect saved.status() == 202 and problems_in(saved) == ["clash fat"]
-    expect saved.json_at("combined.recipe") == card(later)
+    expect saved.json_at("combined.recipe") == card_json(later)
     expect kitchen.is_at(2, first)
     expect kitchen.accept(saved).status() == 200 and kitchen.is_at(3, later)
   })
@@ -1047,12 +926,12 @@ test "a keeper may accept a move that's still impossible, and its steps are sort
   with_server(() => {
     kitchen = Kitchen.of(plain_soup())
     saved = kitchen.send_both(halved, changed(plain_soup(), boil_first))
-    expect saved.status() == 202 and kinds_in(saved) == ["clash"]
+    expect saved.status() == 202 and problems_in(saved) == ["clash"]
 
     accepted = kitchen.accept(saved)
     expect accepted.status() == 200 and steps_in(accepted) == "fry boil soup"
     expect kitchen.is_at(2, halved)
-    expect kitchen.ada.get(kitchen.path_of(saved)).int_at("accepted_in") == 2
+    expect kitchen.ada.get(variation_path(kitchen.path, saved)).int_at("accepted_in") == 2
   })
 }
 
@@ -1084,7 +963,7 @@ test "a circle that two edits make together is a clash too, and can't be accepte
   with_server(() => {
     kitchen = Kitchen.of(plain_soup())
     saved = kitchen.send_both(halved, turned_round)
-    expect saved.status() == 202 and kinds_in(saved) == ["clash", "circular"]
+    expect saved.status() == 202 and problems_in(saved) == ["clash", "circular boil"]
     expect steps_in(saved, "combined.recipe") == "boil fry soup"
     expect kitchen.accept(saved).status() == 409 and kitchen.is_at(2, halved)
   })
@@ -1104,8 +983,7 @@ test "once the main recipe has moved on, the keeper mends a copy of the latest c
 
     var latest = card_in(kitchen.ada.get(kitchen.path), "recipe")
     latest.ingredients[1].amount = number("700")
-    body = json.object().object("mended", json.object().put("base", 3).put("recipe", latest))
-    expect kitchen.ada.post("{kitchen.path_of(saved)}/accept", body.finish()).status() == 200
+    expect kitchen.accept(saved, mended_body(3, latest)).status() == 200
     expect kitchen.is_at(4, plain_soup("700", onions: "3"))
   })
 }
@@ -1126,10 +1004,7 @@ test "a variation with no name is numbered among all of its recipe's" with scena
   with_server(() => {
     kitchen = Kitchen.of(plain_soup())
     expect kitchen.send(kitchen.ada, plain_soup("600")).status() == 200
-    sent =
-      edit_of(kitchen.chidi, kitchen.path, 1, "1", it => it.ingredients[1].amount = number("700"))
-    named =
-      kitchen.chidi.post("{kitchen.path}/edits", sent.replace(`"base"`, `"name":"Sunday","base"`))
+    named = kitchen.send(kitchen.chidi, plain_soup("700"), name: "Sunday")
     expect named.text_at("name") == "Sunday"
     expect kitchen.send(kitchen.bola, plain_soup("800")).text_at("name") == "bola's variation 2"
   })
@@ -1210,13 +1085,13 @@ fn Book.merge(edit self, base: Int, edited: Numbers) -> (Numbers, Bool) {
 
 fn Book.send(edit self, cook: TestClient, base: Int, pot: Few, edited: Numbers) {
   sent = Card.of(recipe_of(edited), number("{pot}"))
-  reply = cook.post("{@path}/edits", json.object().put("base", base).put("recipe", sent).finish())
+  reply = cook.post("{@path}/edits", edit_body(base, sent))
   (combined, is_merged) = @merge(base, edited)
   expect reply.status() == if is_merged { 200 } else { 202 }
   if is_merged { return }
 
   expect card_in(reply, "sent.recipe") == sent
-  path = "{@path}/variations/{reply.text_at("id")}"
+  path = variation_path(@path, reply)
   @variations.push(ModelVariation { path, base: @revisions.size, combined })
 }
 
@@ -1247,8 +1122,7 @@ test "after any edits and decisions, the server agrees with a plain book" (actio
   with_server(() => {
     cooks = [sign_up("ada"), sign_up("bola"), sign_up("chi")]
     first: Numbers = [1, 1, 2, 2]
-    id = cooks[0].post("/recipes", card(recipe_of(first))).text_at("id")
-    var book = Book { path: "/recipes/{id}", revisions: [first] }
+    var book = Book { path: add_recipe(cooks[0], recipe_of(first)), revisions: [first] }
 
     // The last of these clashes, so there's always a variation to decide on.
     book.send(cooks[1], 1, 2, [2, 1, 2, 2])
@@ -1275,13 +1149,13 @@ test "after any edits and decisions, the server agrees with a plain book" (actio
 
     for at, numbers in book.revisions {
       expect cooks[1].get("{book.path}?revision={at + 1}").json_at("recipe")
-        == card(recipe_of(numbers))
+        == card_json(recipe_of(numbers))
     }
 
     for variation in book.variations {
       shown = cooks[1].get(variation.path)
       expect shown.text_at("status") == variation.status
-      expect shown.json_at("combined.recipe") == card(recipe_of(variation.combined))
+      expect shown.json_at("combined.recipe") == card_json(recipe_of(variation.combined))
     }
   })
 }
@@ -1290,7 +1164,7 @@ test "after any edits and decisions, the server agrees with a plain book" (actio
 test "whatever fails, each edit ends up merged or as a variation, and only once" with scenarios {
   with_server(() => {
     ada = sign_up("ada")
-    path = add_egusi(ada)
+    path = add_recipe(ada, egusi())
     sent = [
       edit_of(ada, path, 1, "2", it => it.ingredients[0].amount = number("1400")),
       edit_of(ada, path, 1, "1", move_onions_to_paste),
@@ -1303,14 +1177,13 @@ test "whatever fails, each edit ends up merged or as a variation, and only once"
     merged = replies.count(reply => reply.end is :status(200))
     expect ada.get(path).int_at("revision") >= 1 + merged
     for reply in replies {
-      if reply.end is :status(202) {
-        expect ada.get("{path}/variations/{reply.text_at("id")}").status() == 200
-      }
+      if reply.end is :status(202) { expect ada.get(variation_path(path, reply)).status() == 200 }
     }
 
     retries = tasks.map_index(3, i => send_with_key(ada, path, i, sent[i]))
     expect retries.map(it => it.status()).sorted() == [200, 200, 202]
-    expect ada.get(path).int_at("revision") == 3 and amounts(ada, path)[0] == "700"
+    expect ada.get(path).int_at("revision") == 3
+    expect ingredients_in(ada.get(path))[0] == "beef 700"
     expect ada.get("{path}/variations").int_at("variations.size") == 1
   })
 }
@@ -1322,7 +1195,7 @@ fn send_with_key(cook: TestClient, path: Str, key: Int, body: Str) -> Reply {
 test "a stranger, or a phone that has logged out, can't read or edit a recipe" with scenarios {
   with_server(() => {
     (ada, old_phone) = (sign_up("ada"), log_in("ada"))
-    path = add_egusi(ada)
+    path = add_recipe(ada, egusi())
     sent = edit_of(old_phone, path, 1, "1", it => it.title = "Stew")
     expect old_phone.post("/logout", "").status() == 204
     for outsider in [anonymous(), old_phone] {
@@ -1335,7 +1208,7 @@ test "a stranger, or a phone that has logged out, can't read or edit a recipe" w
 // The next two tests find each route by themselves, and copy the requests that are sent here.
 fn set_up_cook(name: Str) -> Customer {
   (cook, spare) = (sign_up(name), log_in(name))
-  path = add_egusi(cook)
+  path = add_recipe(cook, egusi())
   expect cook.get("{path}/trace/beef").status() == 200
   (accepted, rejected) = (add_variation(cook, path), add_variation(cook, path))
   _ = add_variation(cook, path)
