@@ -1,4 +1,4 @@
-// A recipe that the tests share, and short ways to write others.
+// The recipes that the tests share, and short ways to write others.
 import random
 import ./fraction { Fraction }
 import ./recipe { Extra, Fate, Ingredient, Recipe, Step, Take }
@@ -112,6 +112,47 @@ pub fn plain_soup(beef: Str = "500", onions: Str = "2") -> Recipe {
     ingredients: [ingredient("onions", onions), ingredient("beef", beef, "g")],
     steps: [step("fry", "onions"), step("boil", "beef"), step("soup", "fry boil", served: true)],
   }
+}
+
+// The next three change the steps of either of those soups.
+pub fn boil_first(edit soup: Recipe) { soup.steps.swap(0, 1) }
+
+pub fn wash_the_beef(edit soup: Recipe) {
+  soup.steps[1].takes = takes("wash")
+  soup.steps.insert(1, step("wash", "beef"))
+}
+
+pub fn boil_half_of_fry(edit soup: Recipe) {
+  soup.steps[1].takes += takes("fry:1/2")
+  soup.steps[2].takes = takes("fry:1/2 boil")
+}
+
+pub fn with_pepper(amount: Str, name: Str, unit: Str = "") -> Recipe {
+  pepper_soup_after(it => it.ingredients[1] = Ingredient {
+    id: "pepper",
+    name,
+    amount: number(amount),
+    unit,
+  })
+}
+
+pub fn with_meat(id: Str) -> Recipe {
+  pepper_soup_after(it => {
+    it.ingredients[2] = ingredient(id, "500", "g")
+    it.steps[1].takes = takes(id)
+  })
+}
+
+pub fn salted(start: Recipe, id: Str, name: Str) -> Recipe {
+  var result = copy start
+  result.ingredients.push(Ingredient { ..ingredient(id, "10", "g"), name })
+  result.steps[2].takes += takes(id)
+  result
+}
+
+// The step at this place skims off some of what it takes.
+pub fn with_fat(at: Size, from: Str) -> Recipe {
+  pepper_soup_after(it => it.steps[at].also_makes = [extra("fat", "{from}:1/10", :discarded)])
 }
 
 pub type StepCount = Int where 1 <= it <= 40
