@@ -1,9 +1,7 @@
-import ./samples { egusi, extra, ingredient, step, takes }
+import ./samples { egusi, egusi_after, extra, ingredient, step, takes }
 
 fn found_after(change: fn(edit Recipe)) -> List<Text> {
-  var changed = egusi()
-  change(edit changed)
-  problems(changed).map(it => "{it.kind}: {it.message}")
+  problems(egusi_after(change)).map(it => "{it.kind}: {it.message}")
 }
 
 test "the sample balances" { expect problems(egusi()).is_empty() }

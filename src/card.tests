@@ -1,4 +1,4 @@
-import ./samples { egusi, extra, ingredient, meat_soup, number, step, takes }
+import ./samples { egusi, egusi_after, extra, ingredient, meat_soup, number, step, takes }
 
 test "a card has its pot's amounts, and the same portions" {
   card = Card.of(egusi(), number("2"))
@@ -27,9 +27,7 @@ test "a card with a bad field can't be read" {
 }
 
 fn refusal(change: fn(edit Recipe)) -> Text? {
-  var changed = egusi()
-  change(edit changed)
-  _ = Card.of(changed, fraction.one).to_recipe("") catch e { return e.code }
+  _ = Card.of(egusi_after(change), fraction.one).to_recipe("") catch e { return e.code }
   none
 }
 

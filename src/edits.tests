@@ -8,8 +8,8 @@ import ./api {
 import ./main { with_server }
 import ./recipe { Recipe }
 import ./samples {
-  boil_first, boil_half_of_fry, changed, egusi, ingredient, meat_soup, meat_soup_after, number,
-  pepper_soup, pepper_soup_after, plain_soup, salted, step, takes, wash_the_beef, with_fat,
+  boil_first, boil_half_of_fry, egusi, ingredient, meat_soup, meat_soup_after, number, pepper_soup,
+  pepper_soup_after, plain_soup, plain_soup_after, salted, step, takes, wash_the_beef, with_fat,
   with_meat, with_pepper,
 }
 
@@ -295,7 +295,7 @@ test "no step overtakes a moved one that waits for another cook's new step" with
 }
 
 test "a move that can't be cooked is saved as the workable order that it gives" with scenarios {
-  with_eba = changed(plain_soup(), it => {
+  with_eba = plain_soup_after(it => {
     it.ingredients.push(ingredient("garri", "2", "cups"))
     it.steps.push(step("eba", "garri", served: true))
   })

@@ -1,17 +1,12 @@
 import random
 import ./recipe { Fate }
 import ./samples {
-  egusi, extra, ingredient, meat_soup, meat_soup_after, number, step, StepCount, takes, tangle,
-}
-
-fn changed(change: fn(edit Recipe)) -> Recipe {
-  var result = egusi()
-  change(edit result)
-  result
+  egusi, egusi_after, extra, ingredient, meat_soup, meat_soup_after, number, step, StepCount, takes,
+  tangle,
 }
 
 fn both(main: fn(edit Recipe), edited: fn(edit Recipe)) -> Combination {
-  combine(Versions { base: egusi(), main: changed(main), edited: changed(edited) })
+  combine(Versions { base: egusi(), main: egusi_after(main), edited: egusi_after(edited) })
 }
 
 fn Combination.clashes_on(self, what: Str) -> Bool {
@@ -22,7 +17,7 @@ fn Combination.clashes_on(self, what: Str) -> Bool {
 test "changes to different fields of one step are both kept" {
   combined = both(it => it.steps[0].text = "Boil.", it => it.steps[0].takes += takes("egusi"))
   expect combined.clashes.is_empty()
-  expect combined.recipe == changed(it => {
+  expect combined.recipe == egusi_after(it => {
     it.steps[0].text = "Boil."
     it.steps[0].takes += takes("egusi")
   })
@@ -109,8 +104,8 @@ test "a change to an extra clashes with moving it to another step, or removing i
 }
 
 test "one side's new order is kept, with the other's new step in its place" {
-  rearranged = changed(it => it.steps.reverse())
-  longer = changed(it => it.steps.insert(2, step("fish", "beef")))
+  rearranged = egusi_after(it => it.steps.reverse())
+  longer = egusi_after(it => it.steps.insert(2, step("fish", "beef")))
   (main, edited) = each((rearranged, longer), (longer, rearranged))
   combined = combine(Versions { base: egusi(), main, edited })
   expect combined.clashes.is_empty()
@@ -132,7 +127,7 @@ test "adding the same step in different places is a clash" {
 }
 
 test "the same change isn't a clash because the main recipe's steps have since been put in order" {
-  sent = changed(it => {
+  sent = egusi_after(it => {
     it.ingredients.push(ingredient("fish", "1"))
     it.steps[2].takes += takes("fried")
     it.steps.push(step("fried", "fish"))

@@ -25,7 +25,7 @@ pub fn extra(id: Str, list: Str, fate: Fate = :used) -> Extra {
   Extra { id, makes: id, fate, holds: takes(list) }
 }
 
-pub fn changed(take start: Recipe, change: fn(edit Recipe)) -> Recipe {
+fn changed(take start: Recipe, change: fn(edit Recipe)) -> Recipe {
   change(edit start)
   start
 }
@@ -46,6 +46,8 @@ pub fn egusi() -> Recipe {
     ],
   }
 }
+
+pub fn egusi_after(change: fn(edit Recipe)) -> Recipe { changed(egusi(), change) }
 
 // Its first step makes three things: the stock, the meat and the bones.
 pub fn meat_soup() -> Recipe {
@@ -76,11 +78,7 @@ pub fn meat_soup() -> Recipe {
   }
 }
 
-pub fn meat_soup_after(change: fn(edit Recipe)) -> Recipe {
-  var changed = meat_soup()
-  change(edit changed)
-  changed
-}
+pub fn meat_soup_after(change: fn(edit Recipe)) -> Recipe { changed(meat_soup(), change) }
 
 // Frying and boiling can be done in either order.
 pub fn pepper_soup() -> Recipe {
@@ -99,11 +97,7 @@ pub fn pepper_soup() -> Recipe {
   }
 }
 
-pub fn pepper_soup_after(change: fn(edit Recipe)) -> Recipe {
-  var changed = pepper_soup()
-  change(edit changed)
-  changed
-}
+pub fn pepper_soup_after(change: fn(edit Recipe)) -> Recipe { changed(pepper_soup(), change) }
 
 // The same steps, with no pepper.
 pub fn plain_soup(beef: Str = "500", onions: Str = "2") -> Recipe {
@@ -114,7 +108,9 @@ pub fn plain_soup(beef: Str = "500", onions: Str = "2") -> Recipe {
   }
 }
 
-// The next three change the steps of either of those soups.
+pub fn plain_soup_after(change: fn(edit Recipe)) -> Recipe { changed(plain_soup(), change) }
+
+// The next three change the steps of the pepper soup or the plain one.
 pub fn boil_first(edit soup: Recipe) { soup.steps.swap(0, 1) }
 
 pub fn wash_the_beef(edit soup: Recipe) {

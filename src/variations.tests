@@ -8,9 +8,9 @@ import ./api {
 import ./main { with_server }
 import ./recipe { Recipe }
 import ./samples {
-  boil_first, boil_half_of_fry, changed, egusi, ingredient, meat_soup, number, pepper_soup,
-  pepper_soup_after, plain_soup, salted, step, takes, wash_the_beef, with_fat, with_meat,
-  with_pepper,
+  boil_first, boil_half_of_fry, egusi, ingredient, meat_soup, number, pepper_soup,
+  pepper_soup_after, plain_soup, plain_soup_after, salted, step, takes, wash_the_beef, with_fat,
+  with_meat, with_pepper,
 }
 
 fn listed_ids(page: Reply) -> List<Text> {
@@ -231,10 +231,10 @@ test "a move that clashed is kept, if it's accepted once nothing is in its way" 
 }
 
 test "a keeper may accept a move that's still impossible, and its steps are sorted" with scenarios {
-  halved = changed(plain_soup(), boil_half_of_fry)
+  halved = plain_soup_after(boil_half_of_fry)
   with_server(() => {
     kitchen = Kitchen.of(plain_soup())
-    saved = kitchen.send_both(halved, changed(plain_soup(), boil_first))
+    saved = kitchen.send_both(halved, plain_soup_after(boil_first))
     expect saved.status() == 202 and problems_in(saved) == ["clash"]
 
     accepted = kitchen.accept(saved)
@@ -245,8 +245,8 @@ test "a keeper may accept a move that's still impossible, and its steps are sort
 }
 
 test "a circle that two edits make together is a clash too, and can't be accepted" with scenarios {
-  halved = changed(plain_soup(), boil_half_of_fry)
-  turned_round = changed(plain_soup(), it => {
+  halved = plain_soup_after(boil_half_of_fry)
+  turned_round = plain_soup_after(it => {
     it.steps[0].takes += takes("boil:1/2")
     it.steps[2].takes = takes("fry boil:1/2")
     boil_first(edit it)

@@ -1,5 +1,6 @@
 import ./samples {
-  egusi, extra, ingredient, meat_soup_after, step, StepCount, takes, tangle, tangle_with_extras,
+  egusi_after, extra, ingredient, meat_soup_after, step, StepCount, takes, tangle,
+  tangle_with_extras,
 }
 
 // Returns the steps' order, or else the problems.
@@ -11,11 +12,7 @@ fn verdict(written: Recipe) -> Text {
   workable.recipe.steps.map(it => it.id).join(" ")
 }
 
-fn verdict_after(change: fn(edit Recipe)) -> Text {
-  var changed = egusi()
-  change(edit changed)
-  verdict(changed)
-}
+fn verdict_after(change: fn(edit Recipe)) -> Text { verdict(egusi_after(change)) }
 
 test "steps are put in a workable order, however they're written" {
   (a, b) = (each(0..3), each(0..3))
