@@ -1,7 +1,7 @@
 // Tries `combine` on many pairs of edits, and compares most of them with fact_model.tests.
 import ../recipe { Fate }
 import ../samples { egusi, extra, ingredient, number, step }
-import ./fact_model { check_against_model, ingredient_ids }
+import ./fact_model { check_against_model }
 
 // There are few ids and values, so that the two sides often touch the same thing.
 type Few = Int where 1 <= it <= 3
@@ -145,6 +145,8 @@ fn with_additions(start: Recipe, additions: [Addition]) -> Recipe {
 
   result
 }
+
+fn ingredient_ids(of: Recipe) -> Set<Text> { Set.of(of.ingredients.map<Text>(it => it.id)) }
 
 fn is_same_thing(a: Ingredient, b: Ingredient) -> Bool {
   spellings.any(row => row.has(a.name) and row.has(b.name))
