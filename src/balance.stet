@@ -84,6 +84,14 @@ fn taken_though_gone(recipe: Recipe, id: Str, fate: Fate) -> Problem? {
   Problem { kind: :overused, about: id, message: "All of {id} is {fate}, but a step takes it too." }
 }
 
+// What the steps take of it, in their order. Marking `taken_from` as `pub` would count as a change
+// to how saved recipes are read, and an older build would then refuse the data.
+pub fn portions_taken(recipe: Recipe, id: Str) -> List<Portion> {
+  claim result == portions_of(recipe, id)
+
+  taken_from(recipe, id)
+}
+
 fn taken_from(recipe: Recipe, id: Str) -> List<Portion> {
   claim result == portions_of(recipe, id)
 

@@ -2,26 +2,30 @@
 import unicode
 import ./balance
 import ./card { Card, Measured }
-import ./fraction { Portion, Pot }
+import ./fraction { Pot }
 import ./recipe { Fate, Id, Recipe, Take }
 import ./rounding
 import ./share { Share }
 import ./workable { Workable }
 
+// Where a take is: the position of its step in the recipe, and its own in that step.
+data Place { step: Int, line: Int }
+
 pub fn print(main: Workable, pot: Pot) -> Text {
   scaled = Card.of(main.recipe, pot)
   var page = "{scaled.title}\nPot size: {pot}\n\nIngredients\n"
-  var to_measure = Map<Id, Deque<Text>>()
+  places = places_of_takes(main.recipe)
+  var measured = Map<Place, Text>()
   for ingredient in scaled.ingredients {
-    (listed, measured) = amounts_of(ingredient, main)
+    (listed, in_steps) = amounts_of(ingredient, main)
     page.add("- {measure(listed, ingredient)}\n")
-    to_measure[ingredient.id] = Deque.of(measured)
+    for nth, place in places[ingredient.id] { measured[place] = measure(in_steps[nth], ingredient) }
   }
 
-  for at, step in scaled.steps {
+  for at, step in main.recipe.steps {
     page.add("\nStep {at + 1}\n")
-    for taken in step.takes {
-      page.add("- {describe(taken, main.recipe, scaled, edit to_measure)}\n")
+    for line, taken in step.takes {
+      page.add("- {describe(taken, measured.get(Place { step: at, line }), main.recipe)}\n")
     }
 
     page.add("{step.text}\n{if step.served { "Serve" } else { "Makes" }}: {step.makes}\n")
@@ -38,7 +42,7 @@ pub fn print(main: Workable, pot: Pot) -> Text {
 fn amounts_of(ingredient: Measured, main: Workable) -> (Text, List<Text>) {
   proved require main.recipe.ingredients.any(it => it.id == ingredient.id)
 
-  portions = portions_taken(main.recipe, ingredient.id)
+  portions = balance.portions_taken(main.recipe, ingredient.id)
   if rounding.round(ingredient, portions) is some(rounded) {
     return ("{rounded.listed}", rounded.measured.map(it => "{it}"))
   }
@@ -47,10 +51,16 @@ fn amounts_of(ingredient: Measured, main: Workable) -> (Text, List<Text>) {
   ("{whole}", portions.map(it => "{whole.times(Share.of(it))}"))
 }
 
-fn portions_taken(of: Recipe, id: Str) -> List<Portion> {
-  claim result == balance.portions_of(of, id)
+// Where each thing is taken, in the order of the steps.
+fn places_of_takes(of: Recipe) -> Map<Id, List<Place>> {
+  var found = Map<Id, List<Place>>()
+  for at, step in of.steps {
+    for line, taken in step.takes {
+      found.get_or_insert(taken.from, []).push(Place { step: at, line })
+    }
+  }
 
-  of.steps.flat_map(step => step.takes.filter(it => it.from == id).map(it => it.portion))
+  found
 }
 
 table what_to_do(fate: Fate) -> Str {
@@ -59,17 +69,13 @@ table what_to_do(fate: Fate) -> Str {
   :discarded => "Throw away"
 }
 
-// An ingredient is measured out, so that the cook has no sums to do. A result has no amount.
-// `to_measure` has each ingredient's amounts that haven't been printed yet.
-fn describe(taken: Take, of: Recipe, scaled: Card, edit to_measure: Map<Id, Deque<Text>>) -> Text {
-  is_all = taken.portion == fraction.one
-  if scaled.ingredients.first_where(it => it.id == taken.from) is some(ingredient) {
-    amount = to_measure[taken.from].pop_front() else panic("each portion has an amount")
-    measured = measure(amount, ingredient)
-    return if is_all { measured } else { "{measured} ({taken.portion} of the total)" }
+// An ingredient is `measured` out, so that the cook has no sums to do. A result has no amount.
+fn describe(taken: Take, measured: Str?, of: Recipe) -> Text {
+  if measured is some(it) {
+    return if taken.portion == fraction.one { it } else { "{it} ({taken.portion} of the total)" }
   }
 
-  at = scaled.steps.find_where(it => it.produces(taken.from))
+  at = of.steps.find_where(it => it.produces(taken.from))
     else panic("a workable recipe has all that it takes")
   "{name_portion(taken, of)} from step {at + 1}"
 }
