@@ -91,48 +91,6 @@ test "there's no trace of what the recipe doesn't have" {
   expect follow(Workable.of(egusi()), "Sugar!", fraction.one) is none
 }
 
-type Weight = Int where 0 <= it <= 5
-
-// Source 0 is the oil and the others are steps. Each is split among the later steps by its row of
-// weights, and a step with nothing after it is served.
-fn flow(weights: [[Weight; 4]; 4]) -> Recipe {
-  var steps = List.filled_by(4, at => step("s{at + 1}", "water:1/4", served: true))
-  for source, row in weights {
-    total = row[source..].sum()
-    for at in source..4 {
-      if row[at] > 0 { steps[at].takes += takes("s{source}:{row[at]}/{total}") }
-    }
-
-    if source == 0 and total == 0 { steps[0].takes += takes("s0") }
-    if source > 0 and total > 0 { steps[source - 1].served = false }
-  }
-
-  steps.reverse()
-  Recipe { title: "Flow", ingredients: [ingredient("s0", "7"), ingredient("water", "1")], steps }
-}
-
-test "all of an ingredient reaches the table" (weights: [[Weight; 4]; 4]) {
-  for (id, amount) in [("s0", 14), ("water", 2)] {
-    served = traced(flow(weights), id, pot: "2").served
-    expect adds_up_to(served.map(it => it.share), 1)
-    expect adds_up_to(served.map(it => it.amount else "none"), amount)
-  }
-}
-
-fn adds_up_to(numbers: [Text], expected: Int) -> Bool {
-  var top = 0, bottom = 1
-  for text in numbers {
-    next = number(text)
-    top = top * next.bottom + next.top * bottom
-    bottom *= next.bottom
-    common = top.gcd(bottom)
-    top /= common
-    bottom /= common
-  }
-
-  top == expected * bottom
-}
-
 // How much of the traced thing the trace says is in `source`.
 fn Trace.share_in(self, source: Str) -> Ratio {
   if source == @id { return ratio("1") }
@@ -199,30 +157,45 @@ fn check_trace(main: Workable, id: Str, pot: Pot, whole: Ratio?) {
   }
 }
 
-test "in any flow, every ingredient and result is traced move by move, and all of it is served" (
-  seed: u64,
-  size: StepCount,
-  pot: Pot,
-) {
-  set_time_limit(120s)
-  main = Workable.of(tangle(seed, size))
-  for it in main.recipe.ingredients {
-    check_trace(main, it.id, pot, ratio("{it.amount}").times(ratio("{pot}")))
-  }
-
-  for it in main.recipe.steps { check_trace(main, it.id, pot, none) }
-}
-
-test "with extras too, each trace is right, and what's served and discarded make up the whole" (
-  seed: u64,
-  size: StepCount,
-  pot: Pot,
-) {
-  set_time_limit(120s)
-  main = Workable.of(tangle_with_extras(seed, size))
+fn check_every_trace(written: Recipe, pot: Pot) {
+  main = Workable.of(written)
   for it in main.recipe.ingredients {
     check_trace(main, it.id, pot, ratio("{it.amount}").times(ratio("{pot}")))
   }
 
   for it in main.recipe.steps.flat_map(results_of) { check_trace(main, it.id, pot, none) }
+}
+
+test "in any flow, with or without extras, everything is traced move by move to where it ends" (
+  seed: u64,
+  size: StepCount,
+  pot: Pot,
+) {
+  set_time_limit(240s)
+  check_every_trace(tangle(seed, size), pot)
+  check_every_trace(tangle_with_extras(seed, size), pot)
+}
+
+type Weight = Int where 0 <= it <= 5
+
+// Source 0 is the oil and the others are steps. Each is split among the later steps by its row of
+// weights, and a step with nothing after it is served.
+fn flow(weights: [[Weight; 4]; 4]) -> Recipe {
+  var steps = List.filled_by(4, at => step("s{at + 1}", "water:1/4", served: true))
+  for source, row in weights {
+    total = row[source..].sum()
+    for at in source..4 {
+      if row[at] > 0 { steps[at].takes += takes("s{source}:{row[at]}/{total}") }
+    }
+
+    if source == 0 and total == 0 { steps[0].takes += takes("s0") }
+    if source > 0 and total > 0 { steps[source - 1].served = false }
+  }
+
+  steps.reverse()
+  Recipe { title: "Flow", ingredients: [ingredient("s0", "7"), ingredient("water", "1")], steps }
+}
+
+test "all of an ingredient reaches the table" (weights: [[Weight; 4]; 4]) {
+  check_every_trace(flow(weights), number("2"))
 }
