@@ -4,34 +4,12 @@ their traces and rounded amounts with ones worked out in Python's own fractions.
 import collections
 import copy
 import itertools
-import json
-import os
-import subprocess
-import time
-import urllib.request
 from fractions import Fraction
 
-CODE = "pepper-and-crayfish"
+from built_server import call, join_as_ada, running
+
 PRIMES = [n for n in range(50, 200) if all(n % d for d in range(2, n))]
 LARGE_PRIMES = [n for n in range(200, 1000) if all(n % d for d in range(2, n))]
-token = ""
-
-
-def call(path, status, body=None):
-    headers = {"content-type": "application/json"}
-    if token:
-        headers["authorization"] = f"Bearer {token}"
-    data = None if body is None else json.dumps(body).encode()
-    request = urllib.request.Request(os.environ["URL"] + path, data, headers)
-    began = time.monotonic()
-    try:
-        reply = urllib.request.build_opener(urllib.request.ProxyHandler({})).open(request, timeout=60)
-    except urllib.error.HTTPError as refusal:
-        reply = refusal
-    text = reply.read().decode()
-    print(f"{time.monotonic() - began:6.3f} s {len(text):9} chars {reply.status} {path}")
-    assert reply.status == status, text[:500]
-    return json.loads(text) if text.startswith("{") else text
 
 
 def number(text):
@@ -178,12 +156,8 @@ def check_new_order():
     assert len(merged) == 100
 
 
-server = subprocess.Popen(
-    [os.environ["PROGRAM"]], env={**os.environ, "HOUSEHOLD_CODE": CODE}, stdout=subprocess.PIPE
-)
-try:
-    assert server.stdout.readline(), "the server didn't start"
-    token = call("/join", 201, {"name": "ada", "password": "a long password", "code": CODE})["token"]
+with running():
+    join_as_ada()
     try_routes(largest)
     try_routes(lambda tag: with_extras(tag, width=8))
     try_routes(lambda tag: with_extras(tag, width=50))
@@ -192,6 +166,3 @@ try:
     check_rounding(10, "999999950")
     check_rounding(100, "999999995")
     check_rounding(10, "999999937/99991")
-finally:
-    server.terminate()
-    server.wait()
