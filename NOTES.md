@@ -8,40 +8,37 @@
 5. Only a recipe's keeper accepts or rejects its variations, and each is decided once.
 6. A trace accounts for all of what it follows: what it shows as served and as discarded adds up to exactly the whole.
 7. Nobody outside the household reads or changes its recipes.
-8. A printed amount is always less than 1 g or 1 ml away from the exact one.
-9. Nothing is rounded anywhere but on the printed page.
-10. A merged ingredient always has a name, amount and unit that one cook had together.
+8. Nothing is rounded anywhere but on the printed page, and an amount there is always less than 1 g or 1 ml away from the exact one.
+9. A merged ingredient always has a name, amount and unit that one cook had together.
 
 ## Other rules
-- One server is one household. Whoever knows its code can join, and every cook can read and edit every recipe. Nobody can be removed, even by changing the code, and a forgotten password can't be reset.
-- A recipe's keeper is the cook who added it, for good. Their own edits are merged like anyone's.
-- A step lists each thing that it takes once, and an extra each thing that it holds. A card that repeats one, or has a portion above 1, is refused with 400, and doesn't become a variation.
-- If two cooks change the same thing in different ways, the later edit becomes a variation, even if the result would balance.
-- A clash that's only about order needs the keeper too. So an edit that added a step can become a variation if it's sent again, without its idempotency key, after being merged with another cook's new order.
-- Edits are matched by id and merged field by field. An amount and its unit count as one field, and so does the order of a list.
-- Extras are matched within their step, so moving one to another step removes it and adds a new one. But that clashes with another cook's removing it, or its step. An edit that leaves out a step's `also_makes` removes its extras.
-- A clash over an extra or what it holds is about that extra. One over the order of a step's extras is about the step.
-- Two cooks who make the same change don't clash. Removing something that the other changed does, and so does adding different things under one id, or the same thing in different places.
-- Where both cooks remove several of the same ingredients, and each adds one of their own, there's a clash about each that was removed. Its message names up to ten of each cook's own additions, and counts the rest.
-- Two added ingredients also count as having the same name if they differ only in spaces at either end, or in how a phone encodes an accent. The accents themselves count, so "ẹja" isn't "eja".
-- If one cook adds something to a list that the other has rearranged, it keeps its place between what came before it and what came after. If the new order has no such place, it follows the thing that was just before it.
-- The steps that both cooks kept stay in the order of the one who rearranged them. An added step is brought forward if that order needs it, and no further. If no workable order will do, it's a clash that has no `about`, and `combined` has the order of the variation's cook. That's so for a circle that two edits make together too, but an edit's own circle is only `circular`.
-- An edit's steps are put in a workable order before it's merged, so a move that can't be cooked counts only as the order that this gives. A step doesn't wait for what the main recipe has since stopped it taking. They're merged as written if that avoids a clash, or if some of them form a circle.
-- Only the combination has to balance. An edit that's unbalanced by itself is merged if the main recipe has since made up for it, as when it drops a portion of an ingredient that's been removed. Otherwise it becomes a variation.
-- A new recipe that doesn't balance has no main recipe to vary, so it's refused.
-- An edit that changes nothing adds no revision.
-- A variation that its cook didn't name is called, for example, "bola's variation 2". Names needn't be unique.
-- Where a variation clashes, `combined` has its cook's side, except that it keeps both cooks' added ingredients under different ids. Its `problems` are those from when it was saved.
-- A keeper who accepts with `{}` has any clash in front of them, so they get 200 even if `combined` can't be cooked in its order. Its steps are sorted as any edit's are, however old the variation is.
-- Accepting a variation merges it with whatever has changed since. If that fails, it stays open. A decided variation can still be read.
-- The history names the keeper for an accepted variation, and its cook is named only on the variation. The keeper's mended copy can be any recipe, and isn't compared with what the cook sent.
-- Steps keep the cook's order, except that each waits until what it takes has been made.
-- Every step takes something and keeps some for its own result, and every extra holds something. A step whose extras hold too much of one thing, and all of the rest, has both problems: `overused` and `takes_nothing`.
-- Only ingredients' amounts are scaled. Holds and a step's text aren't, and units aren't converted.
-- The printed page rounds an ingredient whose unit is exactly `g` or `ml` to the nearest whole number, after scaling, and a half rounds up. If any of its amounts on that page is under 10 before rounding, all of them print exactly.
-- If the steps' nearest numbers don't add up to the list's, the list stands, and as few steps as possible are rounded the other way, those nearest to a half first. In a tie, the earlier step gets more.
-- If what follows a printed amount doesn't begin with a letter, a sign keeps them apart, as in "2 × 400 g tins".
-- A recipe has at most 100 ingredients, 100 steps, 100 extras and 1000 portions, counting holds. A name has at most 200 bytes, a step's text 2000 and a unit 40, each on one line. An id is up to 40 lower-case letters, digits, hyphens or underscores.
-- In lowest terms, a pot or a portion is a fraction of numbers up to 1000, and a single pot's amount is one of numbers up to a billion. Every amount is above zero.
+### Cooks
+- One server is one household, in which every cook can read and edit every recipe. Nobody can be removed, even by changing the code, and a forgotten password can't be reset.
+- A recipe's keeper has their own edits merged like anyone's.
 - Nothing is ever deleted, and cooks are trusted, so they have no quota.
 - One address may try to join 30 times an hour.
+
+### Recipes
+- A step lists each thing that it takes once, and an extra each thing that it holds. A card that repeats one, or has a portion above 1, is refused with 400, and doesn't become a variation.
+- Every step takes something and keeps some for its own result, and every extra holds something. A step whose extras hold too much of one thing, and all of the rest, has both problems: `overused` and `takes_nothing`.
+- A recipe has at most 100 ingredients, 100 steps, 100 extras and 1000 portions, counting holds. A name has at most 200 bytes, a step's text 2000 and a unit 40, each on one line. An id is up to 40 lower-case letters, digits, hyphens or underscores.
+- In lowest terms, a pot or a portion is a fraction of numbers up to 1000, and a single pot's amount is one of numbers up to a billion. Every amount is above zero.
+- Only ingredients' amounts are scaled. Holds and a step's text aren't, and units aren't converted.
+- If what follows a printed amount doesn't begin with a letter, a sign keeps them apart, as in "2 × 400 g tins".
+
+### Merging
+- Edits are merged field by field. An amount and its unit count as one field, and so does the order of a list. An edit that changes nothing adds no revision.
+- Two cooks who make the same change don't clash. Removing something that the other changed does, and so does adding different things under one id, or the same thing in different places. Any clash needs the keeper, even if the result would balance or the clash is only about order.
+- Only the combination has to balance. An edit that's unbalanced by itself is merged if the main recipe has since made up for it, as when it drops a portion of an ingredient that's been removed.
+- Extras are matched within their step, so moving one removes it and adds a new one, and removing a step or leaving out its `also_makes` removes its extras. A clash over an extra or what it holds is about that extra, and one over the order of a step's extras is about the step.
+- Where both cooks replace several of the same ingredients, there's a clash about each that was removed. Its message names up to ten of each cook's own additions, and counts the rest.
+- Two added ingredients also count as having the same name if they differ only in spaces at either end, or in how a phone encodes an accent. The accents themselves count, so "ẹja" isn't "eja".
+- Things keep their cook's order, except that a step waits until what it takes has been made. A merge does that in three stages:
+  1. The edit's steps are put in a workable order, so a move that can't be cooked counts only as the order that this gives. A step doesn't wait for what the main recipe has since stopped it taking. But it does if that gives fewer clashes, and the steps are merged as written if that gives fewer still, or if some of them form a circle.
+  2. What one cook adds to a list that the other has rearranged keeps its place between what came before it and what came after. If the new order has no such place, it follows the thing that was just before it. So an edit that added a step can become a variation if it's sent again, without its idempotency key, after being merged with another cook's new order.
+  3. An added step is brought forward if a cook's new order needs it, and no further. If no workable order will do, the clash has no `about`. That's so for a circle that two edits make together too, but an edit's own circle is only `circular`.
+
+### Variations
+- A variation that its cook didn't name is called, for example, "bola's variation 2", if it's the recipe's second. Names needn't be unique.
+- A variation's `problems` are those from when it was saved, and it can still be read once it's decided.
+- The history names the keeper for an accepted variation, and its cook is named only on the variation. The keeper's mended copy can be any recipe, and isn't compared with what the cook sent.
